@@ -1,0 +1,14 @@
+# Notes
+
+## Open questions about the spec
+- **Is it enough that the contents never change?** The spec says that they're restored when probing ends. Each probing write puts back the bytes that the page already held, so a run that's cut short leaves nothing to undo, and no budget goes on undoing. A card that skipped writes of unchanged data would defeat this. No simulated card does.
+- **Which cards can there be?** The spec names none. The candidates are three mapping styles, blocks from 128 KiB to 16 MiB (a power of two, or three times one) and 1 to 16 open blocks. The prober chooses among these, and a card file that describes anything else is refused.
+- **Is the approved card probed too?** No. Its layout is taken as known, as from a data sheet, so the whole budget goes to the card under test.
+
+## Rules that must always hold
+1. A card never gets more writes than my budget allows.
+2. When probing ends, the card holds what it held before.
+3. The findings come from reads, writes and their timings, and never from the card's hidden description.
+4. A property is given a value only if no other value fits the measurements. Otherwise I'm told that it's unknown.
+5. Noise may cost writes or leave a property unknown, but it doesn't give me a wrong answer.
+6. A card passes as the approved one only if every property was found and is the same.
