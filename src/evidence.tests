@@ -1,0 +1,74 @@
+import ./patterns { Pattern }
+
+const fast = 400
+const slow = 5000
+
+fn Evidence.add_times(edit self, pattern: Pattern, time: Micros, count: Size) {
+  for _ in 0..count {
+    @add(Measurement { write: Write { page: 0, pattern }, time })
+  }
+}
+
+// The evidence from a card that has open blocks, and that stalled in some of its calibration.
+fn calibrated(stalls: Size) -> Evidence {
+  var seen = Evidence()
+  seen.add_times(:next_page, slow, stalls)
+  seen.add_times(:next_page, fast, calibration_writes - stalls)
+  seen.add_times(:new_region, slow, 60)
+  seen
+}
+
+// How many slow rewrites it takes to leave only block-mapped layouts.
+fn repeats_needed(take seen: Evidence) -> Int {
+  var repeats = 0
+  while seen.fitting_layouts().any(it => it.mapping is not :block) {
+    seen.add_times(:same_page, slow, 1)
+    repeats += 1
+  }
+
+  repeats
+}
+
+test "nothing is ruled out until the card's speed is known" {
+  var seen = Evidence()
+  seen.add_times(:new_region, slow, 30)
+  seen.add_times(:next_page, fast, calibration_writes - 1)
+  expect seen.fast_limit is none and seen.fitting_layouts() == layout.layouts
+
+  seen.add_times(:next_page, fast + 100, 1)
+  expect seen.fast_limit == 2 * fast
+  expect seen.fitting_layouts().all(it => it.mapping is not :page)
+}
+
+test "one fast write outweighs any number of slow ones" {
+  var seen = calibrated(0)
+  seen.add_times(:come_back(4), slow, 30)
+  expect seen.fitting_layouts().all(it => it.open_limit is some(limit) and limit <= 4)
+
+  seen.add_times(:come_back(4), fast, 1)
+  expect seen.fitting_layouts().size == 15 * 2 * 12
+  expect seen.fitting_layouts().all(it => it.open_limit is some(limit) and limit > 4)
+}
+
+// With 21 fast writes and no stalls, the chance of n stalls in a row is 1 in (22 + n choose n).
+test "a slow write has to be repeated, and more often on a card that stalls" {
+  expect repeats_needed(calibrated(0)) == 7
+  expect repeats_needed(calibrated(7)) == 22
+}
+
+test "the warm-up counts for nothing" {
+  var seen = calibrated(0)
+  before = seen.fits()
+  seen.add_times(:warm_up, each(fast, slow), 10)
+  expect seen.fits().map(fit => fit.candidate) == before.map(fit => fit.candidate)
+}
+
+test "a card that's never slow fits no layout" {
+  var seen = Evidence()
+  seen.add_times(:new_region, fast, 1)
+  seen.add_times(:next_page, fast, 1022)
+  expect seen.fitting_layouts() == [Layout { mapping: :page, block_pages: 1024, open_limit: none }]
+
+  seen.add_times(:next_page, fast, 1)
+  expect seen.fitting_layouts().is_empty()
+}
