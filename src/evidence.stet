@@ -30,11 +30,14 @@ pub type Evidence {
 pub fn Evidence.new() -> Evidence {
   var candidates = List<Candidate>()
   for suspect in layout.layouts {
-    phases = if suspect.mapping is :page { suspect.block_pages } else { 1 }
-    for phase in 0..phases { candidates.push(Candidate { layout: suspect, phase }) }
+    for phase in 0..phase_count(suspect) { candidates.push(Candidate { layout: suspect, phase }) }
   }
 
   Evidence { candidates }
+}
+
+pub fn phase_count(suspect: Layout) -> Size {
+  if suspect.mapping is :page { suspect.block_pages } else { 1 }
 }
 
 // `index` is the number of writes that came before this one.
