@@ -7,10 +7,11 @@ import ./layout { Layout }
 import ./regions { Write }
 
 // Nothing is judged until this many `next_page` writes have shown how quick the card can be.
-pub const calibration_writes = 21
+pub const calibration_writes = 28
 
-// A candidate still fits unless the best one is a million times as likely.
-const min_likelihood = 1e-6
+// A candidate still fits unless the best one is a hundred million times as likely. A run makes many
+// comparisons, and at a million to one, the noisiest cards were sometimes misjudged.
+const min_likelihood = 1e-8
 
 pub data Measurement { write: Write, time: Micros }
 

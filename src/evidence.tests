@@ -50,10 +50,17 @@ test "one fast write outweighs any number of slow ones" {
   expect seen.fitting_layouts().all(it => it.open_limit is some(limit) and limit > 4)
 }
 
-// With 21 fast writes and no stalls, the chance of n stalls in a row is 1 in (22 + n choose n).
+// With 28 fast writes and no stalls, the chance of n stalls in a row is 1 in (29 + n choose n).
 test "a slow write has to be repeated, and more often on a card that stalls" {
-  expect repeats_needed(calibrated(0)) == 7
-  expect repeats_needed(calibrated(7)) == 22
+  expect repeats_needed(calibrated(0)) == 9
+  expect repeats_needed(calibrated(7)) == 23
+}
+
+// This happened to a card that stalled in half of its writes, and had a limit of 11.
+test "fourteen stalls in a row don't pass for an open-block limit" {
+  var seen = calibrated(6)
+  seen.add_times(:come_back(8), slow, 14)
+  expect seen.fitting_layouts().any(it => it.open_limit == 11)
 }
 
 test "the warm-up counts for nothing" {

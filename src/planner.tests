@@ -5,7 +5,7 @@ fn equally_likely(suspects: [Layout]) -> List<Fit> {
   suspects.map(suspect => Fit { candidate: Candidate { layout: suspect }, likelihood: 1.0 })
 }
 
-expect opening_writes == 40
+expect opening_writes == 48
 
 test "the chosen pattern tells any two layouts apart, unless both are page-mapped" {
   for at, one in layout.layouts {
