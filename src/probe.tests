@@ -1,0 +1,122 @@
+import ./card { Micros }
+import ./layout { Layout }
+import ./sim/simulated { JitterPercent, SimulatedCard, StallPercent, Timing }
+
+const ample = 100_000
+const typical = Layout { mapping: :hybrid, block_pages: 256, open_limit: 4 }
+
+type LayoutIndex = Int where 0 <= it < 495
+
+fn probe_simulated(hidden: Layout, timing: Timing, seed: Int, budget: Size) -> Outcome {
+  with Card = SimulatedCard(hidden, timing, seed) { probe(budget) }
+}
+
+fn read_page(edit simulated: SimulatedCard, page: Page) -> List<u8> {
+  with Card = edit simulated { Card.read(page) }
+}
+
+test "every layout is found, and one with open blocks takes few writes" {
+  set_time_limit(120s)
+  for seed, hidden in layout.layouts {
+    outcome = probe_simulated(hidden, Timing {}, seed, ample)
+    expect outcome.seen.fitting_layouts() == [hidden]
+    expect outcome.writes
+      <= if hidden.mapping is :page { 100 + 12 * hidden.block_pages } else { 200 }
+  }
+}
+
+test "whatever the noise and the budget, the true layout is never ruled out" (
+  at: LayoutIndex,
+  jitter_percent: JitterPercent,
+  stall_percent: StallPercent,
+  stall_us: u16,
+  seed: Int,
+  budget: u8,
+) {
+  set_time_limit(120s)
+  hidden = layout.layouts[at]
+  timing = Timing { erase_us: 1600, jitter_percent, stall_percent, stall_us: 1 + Int(stall_us) }
+  outcome = probe_simulated(hidden, timing, seed, budget)
+  expect outcome.writes <= budget and outcome.seen.fitting_layouts().has(hidden)
+}
+
+test "the worst noise only costs more writes" {
+  set_time_limit(120s)
+  timing = Timing { erase_us: 1600, jitter_percent: 100, stall_percent: 50, stall_us: 1500 }
+  for seed in 0..layout.layouts.size by 7 {
+    hidden = layout.layouts[seed]
+    expect probe_simulated(hidden, timing, seed, ample).seen.fitting_layouts() == [hidden]
+  }
+}
+
+test "a card can be probed again, with the blocks that the last run left open" {
+  hidden = Layout { mapping: each(:block, :hybrid), block_pages: 8, open_limit: each(1, 16) }
+  with Card = SimulatedCard(hidden, Timing {}, 1) {
+    for _ in 0..3 { expect probe(ample).seen.fitting_layouts() == [hidden] }
+  }
+}
+
+test "the card gets just the writes that are counted"
+    with Card = SimulatedCard(typical, Timing {}, 1) {
+  budget = each(0, 47, 48, 49, 70)
+  outcome = probe(budget)
+  expect Card.write.calls.size == outcome.writes
+  expect outcome.writes == if budget < 48 { 0 } else { budget }
+}
+
+test "the contents are the same afterward, wherever the budget runs out" {
+  hidden = each(
+    Layout { mapping: :block, block_pages: 12, open_limit: 2 },
+    Layout { mapping: :hybrid, block_pages: 12, open_limit: 2 },
+    Layout { mapping: :page, block_pages: 12, open_limit: none },
+  )
+
+  var probed = SimulatedCard(hidden, Timing {}, 1)
+  var untouched = SimulatedCard(hidden, Timing {}, 1)
+  outcome = with Card = edit probed { probe(each(48, 61, ample)) }
+  expect outcome.damaged_pages.is_empty()
+
+  // A merge moves the pages around the one that was written, so those are compared too.
+  for block in Set.of(outcome.seen.measurements.map(it => it.write.page / 12)) {
+    for page in block * 12..(block + 1) * 12 {
+      expect read_page(edit probed, page) == read_page(edit untouched, page)
+    }
+  }
+}
+
+// Garbles the first few writes to one page.
+type FaultyCard { sound: SimulatedCard, bad_page: Page, faults_left: Size }
+
+FaultyCard is Card {
+  fn read(edit self, page: Page) -> List<u8> { read_page(edit @sound, page) }
+
+  fn write(edit self, page: Page, bytes: [u8]) -> Micros {
+    var stored = copy bytes
+    if page == @bad_page and @faults_left > 0 {
+      @faults_left -= 1
+      stored[0] = ~stored[0]
+    }
+
+    with Card = edit @sound { Card.write(page, stored) }
+  }
+}
+
+fn faulty(bad_page: Page, faults_left: Size) -> FaultyCard {
+  FaultyCard { sound: SimulatedCard(typical, Timing {}, 1), bad_page, faults_left }
+}
+
+// The calibration writes this page, and nothing else does, so only the final check can mend it.
+const written_once = 16 * 3072 + 7
+
+test "a page that the card garbles is restored" with Card = faulty(written_once, 1) {
+  original = Card.read(written_once)
+  outcome = probe(ample)
+  expect outcome.writes == outcome.seen.measurements.size + 1
+  expect outcome.damaged_pages.is_empty() and Card.read(written_once) == original
+}
+
+test "a page that can't be restored is reported" {
+  (faults, budget) = each((2, ample), (1, 48))
+  outcome = with Card = faulty(written_once, faults) { probe(budget) }
+  expect outcome.damaged_pages == [written_once] and outcome.writes <= budget
+}
