@@ -1,0 +1,66 @@
+// What the layouts that fit say about each property of a card.
+import ./layout { BlockPages, Layout, Mapping, OpenLimit }
+
+pub table Property | title: Str {
+  mapping          | "mapping style"
+  block_size       | "block size"
+  open_limit       | "open-block limit"
+}
+
+pub type Value = style(Mapping) | size(BlockPages) | limit(OpenLimit) | unlimited
+
+// An unknown property has several values that fit, or none at all.
+pub type Finding = found(Value) | unknown(List<Value>)
+
+pub fn Property.value_in(self, suspect: Layout) -> Value {
+  match self {
+    :mapping => :style(suspect.mapping)
+    :block_size => :size(suspect.block_pages)
+    :open_limit => if suspect.open_limit is some(limit) { :limit(limit) } else { :unlimited }
+  }
+}
+
+pub fn Property.finding(self, fitting: [Layout]) -> Finding {
+  var values = List<Value>()
+  for suspect in fitting {
+    value = @value_in(suspect)
+    if not values.has(value) { values.push(value) }
+  }
+
+  if values.size == 1 { :found(values[0]) } else { :unknown(values) }
+}
+
+pub fn Value.text(self) -> Text {
+  match self {
+    :style(mapping) => mapping.name
+    :size(pages) => layout.size_text(pages)
+    :limit(limit) => "{limit}"
+    :unlimited => "no limit"
+  }
+}
+
+pub fn Property.describe(self, finding: Finding) -> Text {
+  match finding {
+    :found(value) => value.text()
+    :unknown([]) => "unknown (no candidate fits)"
+    :unknown(values) => "unknown (could be {@list_values(values)})"
+  }
+}
+
+// Lists the values in their usual order, and shortens a run of four or more, as in "5 to 16".
+fn Property.list_values(self, values: [Value]) -> Text {
+  var in_order = List<Value>(), parts = List<Text>()
+  for suspect in layout.layouts { _ = in_order.push_unique(@value_in(suspect)) }
+  for run in in_order.split_where(value => not values.has(value)) {
+    limited = run.filter(value => value is not :unlimited)
+    if limited.size >= 4 {
+      parts.push("{limited[0].text()} to {limited[limited.size - 1].text()}")
+    } else {
+      parts.append(limited.map(value => value.text()))
+    }
+  }
+
+  if values.has(:unlimited) { parts.push(Value.unlimited.text()) }
+  last = parts.pop() else panic("there are no values to list")
+  if parts.is_empty() { last } else { "{parts.join(", ")} or {last}" }
+}
