@@ -1,0 +1,37 @@
+fn problem(source: Str) -> Text {
+  _ = parse(source) catch e { return e.message }
+  "none"
+}
+
+fn with_timing(members: Str) -> Text {
+  `{"mapping": "page", "block_kib": 128, "timing": {` + members + "}}"
+}
+
+test "only the layout has to be given" {
+  description = parse(`{"mapping": "hybrid", "block_kib": 1536, "open_blocks": 4}`)
+  expect description.hidden == Layout { mapping: :hybrid, block_pages: 96, open_limit: 4 }
+  expect description.timing == Timing {} and description.seed == 1
+  expect parse(with_timing(`"stall_percent": 9`)).timing == Timing { stall_percent: 9 }
+}
+
+test "a layout that isn't a candidate is refused" {
+  expect problem(`{"mapping": "page", "block_kib": 5120}`)
+    .starts_with(`"block_kib": must be one of 128, 192, 256,`)
+  expect problem(`{"mapping": "page", "block_kib": 128, "open_blocks": 2}`)
+    == `"open_blocks": must be left out for page mapping`
+  expect problem(`{"mapping": "block", "block_kib": 128}`)
+    == `"open_blocks": is needed for block mapping`
+  expect problem(`{"mapping": "block", "block_kib": 128, "open_blocks": 17}`)
+    == `"open_blocks": must be 1 to 16`
+}
+
+test "timing that could mislead the prober is refused" {
+  expect problem(with_timing(`"erase_us": 1599`)).contains("at least 4 times write_us")
+  expect problem(with_timing(`"stall_percent": 51`)) == `"timing.stall_percent": must be 0 to 50`
+  expect problem(with_timing(`"jitter_percent": 101`))
+    == `"timing.jitter_percent": must be 0 to 100`
+}
+
+test "a misspelled name isn't ignored" {
+  expect problem(with_timing(`"stal_percent": 5`)).contains("stal_percent")
+}
