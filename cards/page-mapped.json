@@ -1,0 +1,1 @@
+{ "mapping": "page", "block_kib": 2048 }

@@ -1,0 +1,103 @@
+// Words what a probe found, and the evidence for it.
+import unicode { Align }
+import ./card { Micros }
+import ./evidence { Evidence }
+import ./findings { Property }
+import ./layout
+import ./patterns { Pattern }
+import ./planner
+import ./probe { Outcome }
+
+pub fn section(title: Str, body: Str) -> Text {
+  "{title}\n" + body.lines().map(line => "  {line}\n").join("")
+}
+
+fn milliseconds(time: Micros) -> Text { "{time / 1000}.{(time % 1000).zero_pad(3)} ms" }
+
+pub fn summary(name: Str, outcome: Outcome, budget: Size) -> Text {
+  fitting = outcome.seen.fitting_layouts()
+  var rows =
+    Property.all.map(property => row(property.title, property.describe(property.finding(fitting))))
+
+  rows.push(row("writes", "{outcome.writes} of a budget of {budget}"))
+  rows.push(row("contents", contents(outcome)))
+  section("Card {name}", unicode.format_table(rows, []))
+}
+
+fn row(label: Str, value: Str) -> List<Text> { [label, value] }
+
+fn contents(outcome: Outcome) -> Text {
+  damaged = outcome.damaged_pages
+  if damaged.is_empty() {
+    return "as they were ({outcome.pages_written} pages read back)"
+  }
+
+  "NOT RESTORED in these pages: {damaged.map(page => "{page}").join(", ")}"
+}
+
+pub fn evidence_section(seen: Evidence) -> Text {
+  fast_limit = seen.fast_limit else return section(
+    "Evidence",
+    "None, since probing takes at least {planner.opening_writes} writes.",
+  )
+
+  var rows: List<List<Text>> = [["write", "tries", "slow", "median", "always slow if"]]
+  for pattern in patterns.informative {
+    times = seen.measurements.filter(it => it.write.pattern == pattern).map(it => it.time).sorted()
+    if times.is_empty() { continue }
+    slow = times.count(time => time > fast_limit)
+    median = milliseconds(times[(times.size - 1) / 2])
+    rows.push([describe(pattern), "{times.size}", "{slow}", median, slow_condition(pattern)])
+  }
+
+  table = unicode.format_table(rows, [:left, :right, :right, :right])
+  section("Evidence (slow is over {milliseconds(fast_limit)})", table + explain_slow_writes(seen))
+}
+
+fn describe(pattern: Pattern) -> Text {
+  match pattern {
+    :warm_up => "warm-up"
+    :next_page => "the next page"
+    :same_page => "the same page again"
+    :new_region => "a new region"
+    :come_back(others) => "back after {others.with_noun("other region", "other regions")}"
+    :straddle(size) => "across an edge at {layout.size_text(size)}"
+  }
+}
+
+fn slow_condition(pattern: Pattern) -> Text {
+  match pattern {
+    :warm_up | :next_page => ""
+    :same_page => "mapping is block"
+    :new_region => "mapping is block or hybrid"
+    :come_back(others) => "limit is at most {others}"
+    :straddle(size) => "block size divides {layout.size_text(size)}"
+  }
+}
+
+// Says what the best candidate makes of the slow writes that their patterns don't account for.
+fn explain_slow_writes(seen: Evidence) -> Text {
+  fits = seen.fits()
+  best = fits.min_by(fit => fit.candidate.unexplained)?.candidate
+    else return "Every candidate needed some write to be slow that was fast.\n"
+
+  var text = ""
+  if best.layout.mapping is :page {
+    var erases = List<Int>()
+    for index, it in seen.measurements {
+      if it.write.pattern is not :warm_up and best.expects_slow(index, it.write) {
+        erases.push(index)
+      }
+    }
+
+    if erases.size >= 2 {
+      text.add(
+        "One write in every {best.layout.block_pages} was slow, {erases.size} times running "
+      )
+      text.add("from write {erases[0] + 1}, as if it began a new block.\n")
+    }
+  }
+
+  stalls = best.unexplained.with_noun("slow write", "slow writes")
+  text + "The best fit leaves {stalls} unexplained, as noise.\n"
+}
