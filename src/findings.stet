@@ -30,6 +30,32 @@ pub fn Property.finding(self, fitting: [Layout]) -> Finding {
   if values.size == 1 { :found(values[0]) } else { :unknown(values) }
 }
 
+// In order from best to worst.
+pub type Comparison = same | undecided | different
+
+// An unknown property is still different if the approved value has been ruled out.
+pub fn Property.compare(self, fitting: [Layout], approved: Layout) -> Comparison {
+  expected = @value_in(approved)
+  match @finding(fitting) {
+    :found(value) => if value == expected { :same } else { :different }
+    :unknown(values) => if values.is_empty() or values.has(expected) {
+      :undecided
+    } else {
+      :different
+    }
+  }
+}
+
+pub fn verdict(fitting: [Layout], approved: Layout) -> Comparison {
+  var worst = Comparison.same
+  for property in Property.all {
+    comparison = property.compare(fitting, approved)
+    if Int(comparison) > Int(worst) { worst = comparison }
+  }
+
+  worst
+}
+
 pub fn Value.text(self) -> Text {
   match self {
     :style(mapping) => mapping.name

@@ -1,10 +1,11 @@
-// flashprobe CARD... [--budget WRITES]
+// flashprobe CARD... [--approved CARD] [--budget WRITES]
 import cli
 import io
 import system
 import ./card { Card }
 import ./card_file { Description }
 import ./findings { Property }
+import ./layout { Layout }
 import ./probe { Outcome }
 import ./report
 import ./sim/simulated { SimulatedCard }
@@ -13,17 +14,21 @@ import ./sim/simulated { SimulatedCard }
 // their writes take.
 data Options {
   cards: CardFiles,     // JSON files that describe the cards to simulate
+  approved: cli.File?,  // the card whose layout they should have
   budget: Size = 3000,  // the most page writes that each card may get
 }
 
 type CardFiles = List<cli.File> where it.size > 0
 
-Options is cli.Cli { cards as "CARD", budget as "-b --budget WRITES" }
+Options is cli.Cli {
+  cards as "CARD", approved as "-a --approved CARD", budget as "-b --budget WRITES"
+}
 
 // A run exits with the code of whichever card comes last in this table.
 table Status | exit_code: u8 {
   settled    | 0
   undecided  | 3
+  different  | 1
   damaged    | 4
 }
 
@@ -36,15 +41,30 @@ fn load(file: cli.File) -> Description {
   card_file.parse(source) catch e { fail Trouble { message: "{file.text()}: {e.message}" } }
 }
 
-fn status_of(outcome: Outcome) -> Status {
+fn status_of(outcome: Outcome, approved: Layout?) -> Status {
   if not outcome.damaged_pages.is_empty() { return :damaged }
   fitting = outcome.seen.fitting_layouts()
+  if approved is some(expected) and findings.verdict(fitting, expected) is :different {
+    return :different
+  }
+
   if Property.all.all(it => it.finding(fitting) is :found(_)) { :settled } else { :undecided }
+}
+
+fn report_on(name: Str, outcome: Outcome, approved: Layout?, options: Options) -> Text {
+  var sections: List<Text> = [report.summary(name, outcome, options.budget)]
+  if options.approved is some(file) and approved is some(expected) {
+    sections.push(report.differences(file.text(), expected, outcome.seen.fitting_layouts()))
+  }
+
+  sections.push(report.evidence_section(outcome.seen))
+  sections.join("\n")
 }
 
 fn run(options: Options) -> Status {
   // A mistake in any file stops the run before a card is written to.
   descriptions = options.cards.map(file => load(file))
+  approved = options.approved.map(file => load(file).hidden)
 
   var worst = Status.settled
   for at, description in descriptions {
@@ -52,17 +72,12 @@ fn run(options: Options) -> Status {
       probe.probe(options.budget)
     }
 
-    sections = [
-      report.summary(options.cards[at].text(), outcome, options.budget),
-      report.evidence_section(outcome.seen),
-    ]
-
     gap = if at == 0 { "" } else { "\n" }
-    io.write_stdout(gap + sections.join("\n")) catch e {
+    io.write_stdout(gap + report_on(options.cards[at].text(), outcome, approved, options)) catch e {
       fail Trouble { message: "the report is incomplete: {e.text()}" }
     }
 
-    status = status_of(outcome)
+    status = status_of(outcome, approved)
     if Int(status) > Int(worst) { worst = status }
   }
 

@@ -1,6 +1,5 @@
 // These tests run the real main on a simulated machine.
 import server/scenarios { CommandResult, run_command, start_command }
-import ./layout
 import ./sim/simulated { Timing }
 
 const hybrid_report: Str = embed "../test/hybrid.out"
@@ -64,6 +63,38 @@ test "each card has its own budget, and the worst decides the exit code" with sc
   })
 }
 
+test "a card that's like the approved one passes" with scenarios {
+  with_tool(() => {
+    result = run_command("hybrid --approved hybrid")
+    expect result.exit_code == 0 and result.stdout.contains("Compared with hybrid: SAME\n")
+  })
+}
+
+test "each difference from the approved card is listed" with scenarios {
+  with_tool(() => {
+    result = run_command("block hybrid --approved hybrid")
+    expect result.exit_code == 1
+    expect result.stdout.contains("""
+      Compared with hybrid: DIFFERENT
+        mapping style     was hybrid, now block
+        block size        was 4 MiB, now 6 MiB
+        open-block limit  same
+      """)
+  })
+}
+
+test "a card with unknown properties can fail, but can't pass" with scenarios {
+  with_tool(() => {
+    alike = run_command("hybrid -a hybrid -b 80")
+    expect alike.exit_code == 3 and alike.stdout.contains("hybrid: UNDECIDED\n")
+    expect alike.stdout.contains("block size        can't tell whether it's 4 MiB\n")
+
+    unlike = run_command("hybrid -a page -b 80")
+    expect unlike.exit_code == 1
+    expect unlike.stdout.contains("was no limit, now unknown (could be 1 to 16)\n")
+  })
+}
+
 test "a bad file or option stops the run before any card is probed" with scenarios {
   with_tool(() => {
     expect run_command("hybrid x")
@@ -73,7 +104,7 @@ test "a bad file or option stops the run before any card is probed" with scenari
       stderr: "flashprobe: odd: \"open_blocks\": is needed for block mapping\n",
     }
 
-    expect run_command(each("", "hybrid --budget -1")).exit_code == 2
+    expect run_command(each("", "hybrid --budget -1", "hybrid --approved odd")).exit_code == 2
   })
 }
 
@@ -87,9 +118,9 @@ test "a report that can't be written isn't a success" with scenarios {
 
 test "a card that wasn't restored is reported" {
   var outcome = with Card = SimulatedCard(layout.layouts[0], Timing {}, 1) { probe.probe(3000) }
-  expect status_of(outcome) == :settled
+  expect status_of(outcome, none) == :settled
 
   outcome.damaged_pages = [7, 9]
-  expect status_of(outcome) == :damaged
+  expect status_of(outcome, none) == :damaged
   expect report.summary("a", outcome, 3000).ends_with("NOT RESTORED in these pages: 7, 9\n")
 }

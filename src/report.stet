@@ -1,15 +1,17 @@
 // Words what a probe found, and the evidence for it.
+import printf
 import unicode { Align }
 import ./card { Micros }
 import ./evidence { Evidence }
 import ./findings { Property }
-import ./layout
+import ./layout { Layout }
 import ./patterns { Pattern }
 import ./planner
 import ./probe { Outcome }
 
-pub fn section(title: Str, body: Str) -> Text {
-  "{title}\n" + body.lines().map(line => "  {line}\n").join("")
+// A title may have a file's name in it.
+fn section(title: Str, body: Str) -> Text {
+  "{printf.replace_control_chars(title)}\n" + body.lines().map(line => "  {line}\n").join("")
 }
 
 fn milliseconds(time: Micros) -> Text { "{time / 1000}.{(time % 1000).zero_pad(3)} ms" }
@@ -33,6 +35,27 @@ fn contents(outcome: Outcome) -> Text {
   }
 
   "NOT RESTORED in these pages: {damaged.map(page => "{page}").join(", ")}"
+}
+
+pub fn differences(approved_name: Str, approved: Layout, fitting: [Layout]) -> Text {
+  var rows = List<List<Text>>()
+  for property in Property.all {
+    expected = property.value_in(approved).text()
+    found = property.describe(property.finding(fitting))
+    rows.push(row(property.title, match property.compare(fitting, approved) {
+      :same => "same"
+      :undecided => "can't tell whether it's {expected}"
+      :different => "was {expected}, now {found}"
+    }))
+  }
+
+  headline = match findings.verdict(fitting, approved) {
+    :same => "SAME"
+    :undecided => "UNDECIDED"
+    :different => "DIFFERENT"
+  }
+
+  section("Compared with {approved_name}: {headline}", unicode.format_table(rows, []))
 }
 
 pub fn evidence_section(seen: Evidence) -> Text {
