@@ -1,4 +1,4 @@
-// flashprobe CARD... [--approved CARD] [--budget WRITES]
+// flashprobe CARD... [--approved CARD] [--budget WRITES] [--verbose]
 import cli
 import io
 import system
@@ -16,12 +16,16 @@ data Options {
   cards: CardFiles,     // JSON files that describe the cards to simulate
   approved: cli.File?,  // the card whose layout they should have
   budget: Size = 3000,  // the most page writes that each card may get
+  verbose: Bool,        // also list every write and its time
 }
 
 type CardFiles = List<cli.File> where it.size > 0
 
 Options is cli.Cli {
-  cards as "CARD", approved as "-a --approved CARD", budget as "-b --budget WRITES"
+  cards as "CARD",
+  approved as "-a --approved CARD",
+  budget as "-b --budget WRITES",
+  verbose as "-v --verbose"
 }
 
 // A run exits with the code of whichever card comes last in this table.
@@ -58,6 +62,7 @@ fn report_on(name: Str, outcome: Outcome, approved: Layout?, options: Options) -
   }
 
   sections.push(report.evidence_section(outcome.seen))
+  if options.verbose { sections.push(report.every_write(outcome.seen)) }
   sections.join("\n")
 }
 

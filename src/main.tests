@@ -95,6 +95,19 @@ test "a card with unknown properties can fail, but can't pass" with scenarios {
   })
 }
 
+test "every write can be listed" with scenarios {
+  with_tool(() => {
+    listing = run_command("hybrid -v").stdout
+      .trim_prefix(hybrid_report + "\n")
+      .lines()
+      .map(line => { line.words().list().join(" ") })
+
+    expect listing.size == 2 + 110 and listing[0] == "Every write"
+    expect listing[18].starts_with("17 49152 ") and listing[18].ends_with(" ms slow a new region")
+    expect listing[19].starts_with("18 49153 ") and listing[19].ends_with(" ms the next page")
+  })
+}
+
 test "a bad file or option stops the run before any card is probed" with scenarios {
   with_tool(() => {
     expect run_command("hybrid x")

@@ -77,6 +77,17 @@ pub fn evidence_section(seen: Evidence) -> Text {
   section("Evidence (slow is over {milliseconds(fast_limit)})", table + explain_slow_writes(seen))
 }
 
+pub fn every_write(seen: Evidence) -> Text {
+  var rows: List<List<Text>> = [["write", "page", "time", "", "pattern"]]
+  for index, it in seen.measurements {
+    mark = if seen.fast_limit is some(limit) and it.time > limit { "slow" } else { "" }
+    pattern = describe(it.write.pattern)
+    rows.push(["{index + 1}", "{it.write.page}", milliseconds(it.time), mark, pattern])
+  }
+
+  section("Every write", unicode.format_table(rows, [:right, :right, :right]))
+}
+
 fn describe(pattern: Pattern) -> Text {
   match pattern {
     :warm_up => "warm-up"

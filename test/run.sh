@@ -36,5 +36,5 @@ cat > hardest.json <<END
  "timing": {"write_us": 900000000, "erase_us": 3600000000, "jitter_percent": 100,
             "stall_percent": 50, "stall_us": 3600000000}}
 END
-expect_exit 0 "$PROGRAM" hardest.json --budget 72057594037927936
+expect_exit 0 "$PROGRAM" hardest.json --budget 72057594037927936 --verbose
 expect_text out 'block size        8 MiB'
