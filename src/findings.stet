@@ -21,6 +21,22 @@ pub fn Property.value_in(self, suspect: Layout) -> Value {
 }
 
 pub fn Property.finding(self, fitting: [Layout]) -> Finding {
+  // A value is reported exactly when some layout fits, and all those that fit have that value.
+  claim if result is :found(value) {
+    fitting.size > 0 and every suspect in fitting { @value_in(suspect) == value }
+  }
+
+  claim if result is :unknown(_) and fitting.size > 0 {
+    any suspect in fitting { @value_in(suspect) != @value_in(fitting[0]) }
+  }
+
+  // An unknown property lists the values that fit, and no others.
+  claim if result is :unknown(values) {
+    (every suspect in fitting { values.has(@value_in(suspect)) }) and every value in values {
+      any suspect in fitting { @value_in(suspect) == value }
+    }
+  }
+
   var values = List<Value>()
   for suspect in fitting {
     value = @value_in(suspect)
@@ -47,6 +63,12 @@ pub fn Property.compare(self, fitting: [Layout], approved: Layout) -> Comparison
 }
 
 pub fn verdict(fitting: [Layout], approved: Layout) -> Comparison {
+  // A card passes exactly when the approved layout is the only one that fits.
+  claim (result is :same) == (fitting.size > 0 and every suspect in fitting { suspect == approved })
+
+  // A supplier is never accused while the card could still be the approved one.
+  claim if fitting.has(approved) { result is not :different }
+
   var worst = Comparison.same
   for property in Property.all {
     comparison = property.compare(fitting, approved)

@@ -66,7 +66,11 @@ fn report_on(name: Str, outcome: Outcome, approved: Layout?, options: Options) -
   sections.join("\n")
 }
 
+claim never uses Card except [probe.probe]
+
 fn run(options: Options) -> Status {
+  claim before probe.probe(budget) { budget == options.budget }
+
   // A mistake in any file stops the run before a card is written to.
   descriptions = options.cards.map(file => load(file))
   approved = options.approved.map(file => load(file).hidden)
