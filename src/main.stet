@@ -28,7 +28,7 @@ Options is cli.Cli {
   verbose as "-v --verbose"
 }
 
-// A run exits with the code of whichever card comes last in this table.
+// In order from best to worst. A run exits with the code of its worst card.
 table Status | exit_code: u8 {
   settled    | 0
   undecided  | 3
@@ -46,10 +46,20 @@ fn load(file: cli.File) -> Description {
 }
 
 fn status_of(outcome: Outcome, approved: Layout?) -> Status {
+  // Against an approved card, the exit code is 0 only if no other layout fits.
+  claim if result is :settled and approved is some(expected) {
+    fits = outcome.seen.fitting_layouts()
+    fits.size > 0 and every suspect in fits { suspect == expected }
+  }
+
   if not outcome.damaged_pages.is_empty() { return :damaged }
   fitting = outcome.seen.fitting_layouts()
-  if approved is some(expected) and findings.verdict(fitting, expected) is :different {
-    return :different
+  if approved is some(expected) {
+    return match findings.verdict(fitting, expected) {
+      :same => :settled
+      :undecided => :undecided
+      :different => :different
+    }
   }
 
   if Property.all.all(it => it.finding(fitting) is :found(_)) { :settled } else { :undecided }
