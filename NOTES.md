@@ -12,3 +12,13 @@
 4. A property is given a value only if no other value fits the measurements. Otherwise I'm told that it's unknown.
 5. Noise may cost writes or leave a property unknown, but it doesn't give me a wrong answer.
 6. A card passes as the approved one only if every property was found and is the same.
+
+## Other rules that a user would notice
+- A budget below 48 isn't spent at all, since fewer writes can't show anything.
+- Every file is read and checked before any card is probed.
+- The same file and budget always give the same report.
+- An unknown property still counts as a difference once the approved value has been ruled out.
+- With several cards, the exit code is the worst one's: 4, then 1, then 3, then 0.
+- A page that reads back wrong gets one more write, if the budget has any left.
+- Time is simulated, so a run doesn't wait for the times that it reports. No time in a card file may be over an hour.
+- A simulated card closes the open block that was written longest ago. A page-mapped one has enough spare blocks that it never copies pages to make room. The prober relies on both.
