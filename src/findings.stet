@@ -46,6 +46,12 @@ pub fn Property.finding(self, fitting: [Layout]) -> Finding {
   if values.size == 1 { :found(values[0]) } else { :unknown(values) }
 }
 
+pub fn is_all_found(fitting: [Layout]) -> Bool {
+  claim result == (fitting.size > 0 and every suspect in fitting { suspect == fitting[0] })
+
+  Property.all.all(property => property.finding(fitting) is :found(_))
+}
+
 // In order from best to worst.
 pub type Comparison = same | undecided | different
 
@@ -62,9 +68,19 @@ pub fn Property.compare(self, fitting: [Layout], approved: Layout) -> Comparison
   }
 }
 
+// Some layouts fit, and in one property none of them is like the approved one.
+pub spec fn differs(fitting: [Layout], approved: Layout) -> Bool {
+  if fitting.size == 0 { return false }
+  (every suspect in fitting { suspect.mapping != approved.mapping })
+    or (every suspect in fitting { suspect.block_pages != approved.block_pages })
+    or every suspect in fitting { suspect.open_limit != approved.open_limit }
+}
+
 pub fn verdict(fitting: [Layout], approved: Layout) -> Comparison {
   // A card passes exactly when the approved layout is the only one that fits.
   claim (result is :same) == (fitting.size > 0 and every suspect in fitting { suspect == approved })
+
+  claim (result is :different) == differs(fitting, approved)
 
   // A supplier is never accused while the card could still be the approved one.
   claim if fitting.has(approved) { result is not :different }

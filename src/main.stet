@@ -4,7 +4,7 @@ import io
 import system
 import ./card { Card }
 import ./card_file { Description }
-import ./findings { Property }
+import ./findings
 import ./layout { Layout }
 import ./probe { Outcome }
 import ./report
@@ -46,10 +46,19 @@ fn load(file: cli.File) -> Description {
 }
 
 fn status_of(outcome: Outcome, approved: Layout?) -> Status {
-  // Against an approved card, the exit code is 0 only if no other layout fits.
-  claim if result is :settled and approved is some(expected) {
+  // Damage is reported whatever was found.
+  claim (result is :damaged) == (outcome.damaged_pages.size > 0)
+
+  // A sound card is settled exactly when one layout fits, which has to be any approved one.
+  claim if result is not :damaged {
     fits = outcome.seen.fitting_layouts()
-    fits.size > 0 and every suspect in fits { suspect == expected }
+    (result is :settled)
+      == (fits.size > 0 and every suspect in fits { suspect == (approved else fits[0]) })
+  }
+
+  claim if result is not :damaged {
+    (result is :different)
+      == (approved is some(expected) and findings.differs(outcome.seen.fitting_layouts(), expected))
   }
 
   if not outcome.damaged_pages.is_empty() { return :damaged }
@@ -62,7 +71,7 @@ fn status_of(outcome: Outcome, approved: Layout?) -> Status {
     }
   }
 
-  if Property.all.all(it => it.finding(fitting) is :found(_)) { :settled } else { :undecided }
+  if findings.is_all_found(fitting) { :settled } else { :undecided }
 }
 
 fn report_on(name: Str, outcome: Outcome, approved: Layout?, options: Options) -> Text {
@@ -80,6 +89,28 @@ claim never uses Card except [probe.probe]
 
 fn run(options: Options) -> Status {
   claim before probe.probe(budget) { budget == options.budget }
+
+  // Each card is probed once, and judged against the approved card's file if there is one.
+  claim if succeeds { probe.probe.calls.size == options.cards.size }
+  claim if succeeds { status_of.calls.size == options.cards.size }
+  claim before status_of(outcome, _) {
+    last probe.probe returned probed and identical(probed, outcome)
+  }
+
+  claim before status_of(_, approved) {
+    match options.approved {
+      some(named) => any load(file) returned loaded {
+        identical(file, named) and approved == loaded.hidden
+      }
+      none => approved is none
+    }
+  }
+
+  // The worst card decides.
+  claim if succeeds { status_of returned result }
+  claim if succeeds {
+    every status_of returned status { Int(status) <= Int(result) }
+  }
 
   // A mistake in any file stops the run before a card is written to.
   descriptions = options.cards.map(file => load(file))
@@ -103,7 +134,19 @@ fn run(options: Options) -> Status {
   worst
 }
 
+// The README's exit code for the cards that have been judged, written out apart from `Status`.
+spec fn promised_exit_code() -> Int {
+  damaged = status_of returned :damaged
+  different = status_of returned :different
+  undecided = status_of returned :undecided
+  if damaged { 4 } else if different { 1 } else if undecided { 3 } else { 0 }
+}
+
 fn main() -> u8 {
+  claim after cli.read<Options>(_, _, _, _, _) returned _ { run called }
+  claim if run returned _ { result == promised_exit_code() }
+  claim if run failed _ { result == 2 }
+
   options = cli.read<Options>("flashprobe") catch e { return cli.report(e) }
   status = run(options) catch e {
     return io.report(trouble_code, "flashprobe: {system.unquoted_line(e.message)}")

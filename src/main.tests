@@ -63,6 +63,15 @@ test "each card has its own budget, and the worst decides the exit code" with sc
   })
 }
 
+// With 100 writes, the approved card is undecided, and the other two are already different.
+test "a different card decides the exit code, wherever it comes" with scenarios {
+  with_tool(() => {
+    expect run_command("hybrid -a hybrid -b 100").exit_code == 3
+    cards = each("block hybrid hybrid", "hybrid page hybrid", "hybrid hybrid block")
+    expect run_command("{cards} -a hybrid -b 100").exit_code == 1
+  })
+}
+
 test "a card that's like the approved one passes" with scenarios {
   with_tool(() => {
     result = run_command("hybrid --approved hybrid")
@@ -135,5 +144,6 @@ test "a card that wasn't restored is reported" {
 
   outcome.damaged_pages = [7, 9]
   expect status_of(outcome, none) == :damaged
+  expect status_of(outcome, layout.layouts[each(0, 1)]).exit_code == 4
   expect report.summary("a", outcome, 3000).ends_with("NOT RESTORED in these pages: 7, 9\n")
 }
