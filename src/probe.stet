@@ -27,6 +27,13 @@ pub fn probe(budget: Size) -> Outcome uses Card {
     }
   }
 
+  // The damage is what's found after the last write, in a check of every page that was written.
+  claim last find_damage returned damaged and damaged == result.damaged_pages
+  claim before Card.write(_, _) { not find_damage called }
+  claim before find_damage(checked) {
+    every Card.write(page, bytes) returned _ { checked.get(page) == bytes }
+  }
+
   var seen = Evidence(), plan = Planner(), originals = Map<Page, List<u8>>(), writes = 0
   while budget >= planner.opening_writes and writes < budget {
     invariant every kept, bytes in originals {
@@ -56,6 +63,31 @@ pub fn probe(budget: Size) -> Outcome uses Card {
     }
   }
 
-  damaged_pages = originals.keys().filter(page => Card.read(page) != originals[page])
-  Outcome { seen, writes, pages_written: originals.size, damaged_pages }
+  Outcome { seen, writes, pages_written: originals.size, damaged_pages: find_damage(originals) }
+}
+
+fn find_damage(originals: Map<Page, List<u8>>) -> List<Page> uses Card {
+  // Each page is read, and it's listed exactly if it reads back wrong.
+  claim every page, original in originals {
+    any Card.read(source) returned held {
+      source == page and result.has(page) == (held != original)
+    }
+  }
+
+  claim every page in result { originals.has(page) }
+
+  var damaged = List<Page>()
+  for page, original in originals {
+    invariant every listed in damaged { originals.has(listed) and not _rest.has(listed) }
+    invariant every checked, bytes in originals {
+      _rest.has(checked)
+        or any Card.read(source) returned held {
+          source == checked and damaged.has(checked) == (held != bytes)
+        }
+    }
+
+    if Card.read(page) != original { damaged.push(page) }
+  }
+
+  damaged
 }

@@ -120,3 +120,24 @@ test "a page that can't be restored is reported" {
   outcome = with Card = faulty(written_once, faults) { probe(budget) }
   expect outcome.damaged_pages == [written_once] and outcome.writes <= budget
 }
+
+// Garbles every write to a page at an odd address.
+type HalfBrokenCard { sound: SimulatedCard }
+
+HalfBrokenCard is Card {
+  fn read(edit self, page: Page) -> List<u8> { read_page(edit @sound, page) }
+
+  fn write(edit self, page: Page, bytes: [u8]) -> Micros {
+    var stored = copy bytes
+    if page % 2 == 1 { stored[card.page_bytes - 1] = ~stored[card.page_bytes - 1] }
+    with Card = edit @sound { Card.write(page, stored) }
+  }
+}
+
+test "every damaged page is listed, and no other"
+    with Card = HalfBrokenCard { sound: SimulatedCard(typical, Timing {}, 1) } {
+  outcome = probe(each(48, 115, ample))
+  written = Set.of(outcome.seen.measurements.map(it => it.write.page)).keys()
+  expect outcome.pages_written == written.size and outcome.damaged_pages.size > 1
+  expect outcome.damaged_pages == written.filter(page => page % 2 == 1)
+}

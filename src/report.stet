@@ -29,6 +29,8 @@ pub fn summary(name: Str, outcome: Outcome, budget: Size) -> Text {
 fn row(label: Str, value: Str) -> List<Text> { [label, value] }
 
 fn contents(outcome: Outcome) -> Text {
+  claim result.starts_with("as they were") == (outcome.damaged_pages.size == 0)
+
   damaged = outcome.damaged_pages
   if damaged.is_empty() {
     return "as they were ({outcome.pages_written} pages read back)"
