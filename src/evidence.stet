@@ -180,8 +180,50 @@ fn Tally.weigh_last(edit self, history: [Measurement], fast_limit: Micros) {
   }
 }
 
+// How likely `stalls` stalls are, relative to the `known` ones, by Laplace's rule of succession.
+pub spec fn chance(known: Size, stalls: Size, fast_writes: Size) -> F64 {
+  decreases stalls
+
+  if stalls <= known { return 1.0 }
+  chance(known, stalls - 1, fast_writes) * (F64(stalls) / F64(stalls + fast_writes + 1))
+}
+
+// The odds are written out here, so that loosening `min_likelihood` breaks the proof.
+pub spec fn are_too_many(known: Size, stalls: Size, fast_writes: Size) -> Bool {
+  any some_of_them in known + 1..=stalls { chance(known, some_of_them, fast_writes) < 1e-8 }
+}
+
+spec fn Tally.fewest_unexplained(self) -> Size {
+  claim every kept in @candidates { result <= kept.unexplained }
+  claim @candidates.size == 0 or any kept in @candidates { result == kept.unexplained }
+
+  @candidates.min_by(kept => kept.unexplained)?.unexplained else 0
+}
+
+spec fn Tally.is_credible(self, unexplained: Size) -> Bool {
+  not are_too_many(@fewest_unexplained(), unexplained, @fast_writes)
+}
+
+// What it means to fit: no fast write rules the layout out, and not too many slow ones are against
+// it.
+pub spec fn Evidence.allows(self, suspect: Layout, phase: Int) -> Bool {
+  limit = @fast_limit else return true
+  not rules_out(@measurements, limit, suspect, phase)
+    and @tally.is_credible(count_unexplained(@measurements, limit, suspect, phase))
+}
+
 // Returns the candidates that fit the measurements. There are none if each has been ruled out.
 pub fn Evidence.fits(self) -> List<Fit> {
+  claim every fit in result {
+    @tally.candidates.has(fit.candidate) and @tally.is_credible(fit.candidate.unexplained)
+  }
+
+  claim every kept in @tally.candidates {
+    if @tally.is_credible(kept.unexplained) {
+      any fit in result { fit.candidate == kept }
+    }
+  }
+
   best = @tally.candidates.min_by(candidate => candidate.unexplained) else return []
   likelihoods = @likelihoods_after(best.unexplained)
   @tally.candidates.filter_map(candidate => Fit {
@@ -194,9 +236,20 @@ pub fn Evidence.fits(self) -> List<Fit> {
 // that's credible. The card's rate of stalls isn't known, so this uses Laplace's rule of
 // succession, and a noisier card needs more repeats.
 fn Evidence.likelihoods_after(self, known_stalls: Size) -> List<F64> {
+  claim every stalls in known_stalls..=@measurements.size {
+    (stalls - known_stalls >= result.size) == are_too_many(known_stalls, stalls, @tally.fast_writes)
+  }
+
   var likelihoods: List<F64> = [1.0], likelihood = 1.0
   for stalls in known_stalls + 1..=@measurements.size {
+    invariant likelihoods.size == stalls - known_stalls
+    invariant identical(likelihood, chance(known_stalls, stalls - 1, @tally.fast_writes))
+    invariant every fewer in known_stalls + 1..stalls {
+      not (chance(known_stalls, fewer, @tally.fast_writes) < 1e-8)
+    }
+
     likelihood *= F64(stalls) / F64(stalls + @tally.fast_writes + 1)
+    prove identical(likelihood, chance(known_stalls, stalls, @tally.fast_writes))
     if likelihood < min_likelihood { break }
     likelihoods.push(likelihood)
   }
@@ -206,7 +259,45 @@ fn Evidence.likelihoods_after(self, known_stalls: Size) -> List<F64> {
 
 // Returns each layout that fits, once.
 pub fn Evidence.fitting_layouts(self) -> List<Layout> {
+  claim every suspect in result { layout.layouts.has(suspect) }
+  claim every suspect in layout.layouts {
+    result.has(suspect) == any phase in 0..phase_count(suspect) { @allows(suspect, phase) }
+  }
+
   var fitting = @fits().map(fit => fit.candidate.layout)
   fitting.dedup()  // A layout's phases are next to each other.
   fitting
+}
+
+// Whatever the odds come to, a card isn't misjudged without noise, or for a stall or two.
+pub proof fn a_few_stalls_never_mislead(
+  seen: Evidence,
+  limit: Micros,
+  hidden: Layout,
+  phase: Size,
+) {
+  require seen.fast_limit == limit, layout.layouts.has(hidden), phase < phase_count(hidden)
+  require not rules_out(seen.measurements, limit, hidden, phase)
+
+  spec stalls = count_unexplained(seen.measurements, limit, hidden, phase)
+  claim if stalls == 0 or (stalls <= 2 and seen.measurements.size <= 10_000) {
+    seen.fitting_layouts().has(hidden)
+  }
+
+  if seen.measurements.size <= 10_000 {
+    two_stalls_are_credible(seen.tally.fewest_unexplained(), stalls, seen.tally.fast_writes)
+  }
+
+  prove if stalls == 0 or (stalls <= 2 and seen.measurements.size <= 10_000) {
+    seen.allows(hidden, phase)
+  }
+}
+
+proof fn two_stalls_are_credible(known: Size, stalls: Size, fast_writes: Size) {
+  require fast_writes <= 10_000
+  claim if stalls <= 2 { not are_too_many(known, stalls, fast_writes) }
+
+  prove chance(0, 1, fast_writes) >= 9e-5
+  prove chance(1, 2, fast_writes) >= 1.9e-4
+  prove chance(0, 2, fast_writes) >= 1.5e-8
 }
