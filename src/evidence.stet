@@ -214,6 +214,7 @@ pub spec fn Evidence.allows(self, suspect: Layout, phase: Int) -> Bool {
 
 // Returns the candidates that fit the measurements. There are none if each has been ruled out.
 pub fn Evidence.fits(self) -> List<Fit> {
+  claim every fit in result { layout.layouts.has(fit.candidate.layout) }
   claim every fit in result {
     @tally.candidates.has(fit.candidate) and @tally.is_credible(fit.candidate.unexplained)
   }
@@ -267,6 +268,12 @@ pub fn Evidence.fitting_layouts(self) -> List<Layout> {
   var fitting = @fits().map(fit => fit.candidate.layout)
   fitting.dedup()  // A layout's phases are next to each other.
   fitting
+}
+
+// At most one layout fits.
+pub spec fn Evidence.is_conclusive(self) -> Bool {
+  fitting = @fitting_layouts()
+  every suspect in fitting { suspect == fitting[0] }
 }
 
 // Whatever the odds come to, a card isn't misjudged without noise, or for a stall or two.

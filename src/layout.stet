@@ -37,6 +37,14 @@ fn list_layouts() -> List<Layout> {
   listed
 }
 
+const are_sizes_listed: Bool = layouts.all(it => block_sizes.has(it.block_pages))
+
+pub proof fn sizes_are_listed() {
+  claim every it in layouts { block_sizes.has(it.block_pages) }
+
+  prove are_sizes_listed
+}
+
 pub fn size_text(pages: BlockPages) -> Text {
   kib = pages * card.page_kib
   if kib < 1024 { "{kib} KiB" } else { "{F64(kib) / 1024.0} MiB" }

@@ -1,6 +1,6 @@
 // Chooses each write, so as to tell apart the layouts that still fit in as few writes as it can.
 import ./evidence { Evidence, Fit }
-import ./layout
+import ./layout { Layout }
 import ./patterns { Pattern }
 import ./regions { Regions, Write }
 
@@ -26,11 +26,17 @@ pub fn Planner.new() -> Planner {
 pub const opening_writes: Size = Planner().queued.size
 
 fn Planner.queue(edit self, pattern: Pattern) {
+  claim @queued.size > old @queued.size
+
   for write in @addresses.plan(pattern) { @queued.push_back(write) }
 }
 
 // Returns none when there's nothing left to learn.
 pub fn Planner.next_write(edit self, seen: Evidence) -> Write? {
+  // Probing goes on for just as long as two layouts fit.
+  claim (result is none) == seen.is_conclusive()
+
+  proof layout.sizes_are_listed()
   fits = seen.fits()
   if fits.all(fit => fit.candidate.layout == fits[0].candidate.layout) { return none }
   if @queued.is_empty() { @queue(choose_pattern(fits)) }
@@ -38,16 +44,36 @@ pub fn Planner.next_write(edit self, seen: Evidence) -> Write? {
 }
 
 fn choose_pattern(fits: [Fit]) -> Pattern {
+  proved require every fit in fits { layout.block_sizes.has(fit.candidate.layout.block_pages) }
+  proved require any fit in fits { fit.candidate.layout != fits[0].candidate.layout }
+  claim never panics
+
+  // The write is never wasted: it slows some of the layouts that fit, and not others.
+  claim splits(result, fits) or every fit in fits { fit.candidate.layout.mapping is :page }
+
   // These differ only in how often they erase, which any write will help to show.
   if fits.all(fit => fit.candidate.layout.mapping is :page) { return :next_page }
 
-  for stage in stages {
-    if stage.max_by(pattern => balance(pattern, fits)) is some(best) and balance(best, fits) > 0.0 {
-      return best
+  proof some_stage_splits(fits)
+  for at, stage in stages {
+    invariant every earlier in stages[..at] {
+      every pattern in earlier { not splits(pattern, fits) }
     }
+
+    useful = stage.filter(pattern => splits(pattern, fits))
+    if useful.max_by(pattern => balance(pattern, fits)) is some(best) { return best }
   }
 
   panic("two layouts fit, and no pattern tells them apart")
+}
+
+fn splits(pattern: Pattern, fits: [Fit]) -> Bool {
+  claim result
+    == ((any fit in fits { pattern.slows(fit.candidate.layout) })
+      and any fit in fits { not pattern.slows(fit.candidate.layout) })
+
+  fits.any(fit => pattern.slows(fit.candidate.layout))
+    and fits.any(fit => not pattern.slows(fit.candidate.layout))
 }
 
 // The weight of the lighter side, when the fits are split into those that the pattern slows and the
@@ -64,4 +90,36 @@ fn balance(pattern: Pattern, fits: [Fit]) -> F64 {
   }
 
   min(slowed, unaffected)
+}
+
+proof fn some_stage_splits(fits: [Fit]) {
+  require every fit in fits { layout.block_sizes.has(fit.candidate.layout.block_pages) }
+  require any fit in fits { fit.candidate.layout != fits[0].candidate.layout }
+  require any fit in fits { fit.candidate.layout.mapping is not :page }
+  claim any stage in stages {
+    any pattern in stage { splits(pattern, fits) }
+  }
+
+  if fits.first_where(fit => fit.candidate.layout.mapping is not :page) is some(one) {
+    if fits.first_where(fit => fit.candidate.layout != one.candidate.layout) is some(other) {
+      prove splits(telling_pattern(one.candidate.layout, other.candidate.layout), fits)
+    }
+  }
+}
+
+// A pattern that slows just one of two layouts.
+spec fn telling_pattern(one: Layout, other: Layout) -> Pattern {
+  claim if one != other and one.mapping is not :page { result.slows(one) != result.slows(other) }
+  claim if layout.block_sizes.has(one.block_pages) and layout.block_sizes.has(other.block_pages) {
+    any stage in stages { stage.has(result) }
+  }
+
+  one_limit = one.open_limit else return :new_region
+  other_limit = other.open_limit else return :new_region
+  if one.mapping != other.mapping { return :same_page }
+  if one.block_pages != other.block_pages {
+    return :straddle(min(one.block_pages, other.block_pages))
+  }
+
+  :come_back(min(one_limit, other_limit))
 }

@@ -1,5 +1,4 @@
 import ./evidence { Candidate }
-import ./layout { Layout }
 
 fn equally_likely(suspects: [Layout]) -> List<Fit> {
   suspects.map(suspect => Fit { candidate: Candidate { layout: suspect }, likelihood: 1.0 })
