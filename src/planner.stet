@@ -33,6 +33,8 @@ fn Planner.queue(edit self, pattern: Pattern) {
 
 // Returns none when there's nothing left to learn.
 pub fn Planner.next_write(edit self, seen: Evidence) -> Write? {
+  claim never panics
+
   // Probing goes on for just as long as two layouts fit.
   claim (result is none) == seen.is_conclusive()
 

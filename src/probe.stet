@@ -10,6 +10,12 @@ pub data Outcome {
   damaged_pages: List<Page>,  // those that no longer hold what they did
 }
 
+spec fn is_log_of(measurements: [Measurement], calls: [CallOf<Card.write>]) -> Bool {
+  measurements.size <= calls.size and every index, it in measurements {
+    calls[index].args.page == it.write.page and calls[index].result == it.time
+  }
+}
+
 // Each write puts back the bytes that its page held at the start, so a sound card has its original
 // contents at every moment, and no part of the budget has to be held back for restoring them.
 pub fn probe(budget: Size) -> Outcome uses Card {
@@ -27,6 +33,14 @@ pub fn probe(budget: Size) -> Outcome uses Card {
     }
   }
 
+  // The evidence is each probing write's own page and time, in order.
+  claim is_log_of(result.seen.measurements, Card.write.calls)
+
+  // A probe that can afford its opening ends only with an answer, or with its budget spent.
+  claim budget < planner.opening_writes
+    or result.seen.is_conclusive()
+    or result.seen.measurements.size == budget
+
   // The damage is what's found after the last write, in a check of every page that was written.
   claim last find_damage returned damaged and damaged == result.damaged_pages
   claim before Card.write(_, _) { not find_damage called }
@@ -42,6 +56,9 @@ pub fn probe(budget: Size) -> Outcome uses Card {
 
     invariant every Card.write(target, bytes) returned _ { originals.get(target) == bytes }
 
+    invariant seen.measurements.size == writes == Card.write.calls.size
+    invariant is_log_of(seen.measurements, Card.write.calls)
+
     write = plan.next_write(seen) else break
     if not originals.has(write.page) { originals[write.page] = Card.read(write.page) }
     time = Card.write(write.page, originals[write.page])
@@ -56,6 +73,8 @@ pub fn probe(budget: Size) -> Outcome uses Card {
     }
 
     invariant every Card.write(target, bytes) returned _ { originals.get(target) == bytes }
+
+    invariant is_log_of(seen.measurements, Card.write.calls)
 
     if writes < budget and Card.read(page) != original {
       _ = Card.write(page, original)

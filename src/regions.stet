@@ -17,6 +17,16 @@ type Region { start: Page, last_page: Page, writes_left: Int = 0 }
 // The region that was written last comes first. There are more of them than any card can keep open,
 // so the last one is always closed.
 pub type Regions { by_recency: List<Region> }
+  claim @by_recency.size > layout.max_open_limit
+  claim every region in @by_recency { region.is_in_bounds() }
+
+// The region lies on the card, and the writes that it has left can't take it into the next one.
+spec fn Region.is_in_bounds(self) -> Bool {
+  @start + region_spacing <= card.page_count
+    and @writes_left >= 0
+    and @start <= @last_page
+    and @last_page + @writes_left < @start + region_spacing
+}
 
 pub fn Regions.new() -> Regions {
   starts = List.filled_by(card.page_count / region_spacing, at => Page(at * region_spacing))
@@ -26,6 +36,9 @@ pub fn Regions.new() -> Regions {
 // Returns any writes that set the pattern up, and then the one that tries it. They all have to be
 // made, in order, before those of the next call.
 pub fn Regions.plan(edit self, pattern: Pattern) -> List<Write> {
+  claim never panics
+  claim result.size > 0
+
   var writes = List<Write>()
   page = match pattern {
     :warm_up => {
@@ -53,6 +66,8 @@ pub fn Regions.plan(edit self, pattern: Pattern) -> List<Write> {
 }
 
 fn Regions.open_oldest(edit self, offset: Int) -> Page {
+  proved require 0 <= offset < layout.max_block_pages
+
   oldest = @by_recency.remove(@by_recency.size - 1)
   page = oldest.start + offset
   @by_recency.insert(0, Region { ..oldest, last_page: page, writes_left: writes_per_region - 1 })
@@ -62,6 +77,8 @@ fn Regions.open_oldest(edit self, offset: Int) -> Page {
 // Opens regions until the one that has `others` after it can take a write, and moves on in that
 // one.
 fn Regions.revisit(edit self, others: Int, step: Int, edit setup: List<Write>) -> Page {
+  proved require 0 <= others <= layout.max_open_limit and 0 <= step <= 1
+
   while @by_recency[others].writes_left == 0 {
     setup.push(Write { page: @open_oldest(0), pattern: :new_region })
   }
