@@ -1,5 +1,6 @@
+import sim
 import ./card { Micros }
-import ./layout { Layout }
+import ./layout { Layout, Mapping, OpenLimit }
 import ./sim/simulated { JitterPercent, SimulatedCard, StallPercent, Timing }
 
 const ample = 100_000
@@ -38,6 +39,66 @@ test "whatever the noise and the budget, the true layout is never ruled out" (
   timing = Timing { erase_us: 1600, jitter_percent, stall_percent, stall_us: 1 + Int(stall_us) }
   outcome = probe_simulated(hidden, timing, seed, budget)
   expect outcome.writes <= budget and outcome.seen.fitting_layouts().has(hidden)
+}
+
+// Probes a card to the end. A smaller budget only cuts the same run short, so looking after each
+// write covers every budget.
+fn expect_never_misled(hidden: Layout, timing: Timing, seed: Int) {
+  outcome = probe_simulated(hidden, timing, seed, ample)
+  expect outcome.seen.fitting_layouts() == [hidden]
+
+  var seen = Evidence()
+  for index, measurement in outcome.seen.measurements {
+    seen.add(measurement)
+    expect (hidden, index, seen.fitting_layouts().has(hidden)) == (hidden, index, true)
+  }
+}
+
+type SizeIndex = Int where 0 <= it < 15
+
+// The mapping is drawn apart from the rest, since only 15 of the 495 layouts are page-mapped.
+fn drawn_layout(mapping: Mapping, size: SizeIndex, limit: OpenLimit) -> Layout {
+  open_limit = if mapping is :page { none } else { some(limit) }
+  Layout { mapping, block_pages: layout.block_sizes[size], open_limit }
+}
+
+test "with any timing that's allowed, the true layout fits after every write" (
+  mapping: Mapping,
+  size: SizeIndex,
+  limit: OpenLimit,
+  timing: Timing,
+  seed: Int,
+) {
+  set_time_limit(120s)
+  expect_never_misled(drawn_layout(mapping, size, limit), timing, seed)
+}
+
+test "that holds for the largest blocks, with the shortest and the longest times" {
+  set_time_limit(120s)
+  write_us = each(1, 900_000_000)
+  timing = Timing {
+    write_us,
+    erase_us: 4 * write_us,
+    jitter_percent: 100,
+    stall_percent: each(0, 50),
+    stall_us: 4 * write_us,
+  }
+
+  expect_never_misled(drawn_layout(each(Mapping.all), each(13, 14), 16), timing, 1)
+}
+
+test "a smaller budget makes the first writes of the same run" (
+  mapping: Mapping,
+  size: SizeIndex,
+  limit: OpenLimit,
+  timing: Timing,
+  seed: Int,
+) {
+  set_time_limit(120s)
+  hidden = drawn_layout(mapping, size, limit)
+  whole = probe_simulated(hidden, timing, seed, ample).seen.measurements
+  budget = planner.opening_writes + Sim.below(whole.size - planner.opening_writes + 1)
+  expect probe_simulated(hidden, timing, seed, budget).seen.measurements == whole[..budget]
 }
 
 test "the worst noise only costs more writes" {

@@ -40,6 +40,14 @@ fn used_controller(hidden: Layout, edit rng: Rng) -> Controller {
 }
 
 fn Timing.duration(self, work: Work, edit noise: Rng) -> Micros {
+  // The prober's limit is twice the quickest write. Unless every write so far has stalled, these
+  // put it between 2 and 4 times `write_us`, so jitter stays under it and an erase goes over.
+  claim if work.programs >= 1 { result >= @write_us }
+  claim if work.programs >= 1 and work.erases >= 1 { result > 4 * @write_us }
+  claim if work.programs == 1 and work.erases == 0 {
+    result <= 2 * @write_us + if @stall_percent == 0 { 0 } else { @stall_us }
+  }
+
   busy = work.programs * @write_us + work.erases * @erase_us
   jitter = noise.between(0, busy * @jitter_percent / 100)
   stall = if noise.below(100) < @stall_percent { noise.between(0, @stall_us) } else { 0 }
