@@ -14,6 +14,15 @@ test "only the layout has to be given" {
   expect parse(with_timing(`"stall_percent": 9`)).timing == Timing { stall_percent: 9 }
 }
 
+// slow/sweep.sh reads a card and its approved layout alike, so it couldn't notice a slip here.
+test "every candidate's file is read as that layout" {
+  for hidden in layout.layouts {
+    limit = if hidden.open_limit is some(open) { `, "open_blocks": ` + "{open}" } else { "" }
+    members = "\"mapping\": \"{hidden.mapping.name}\", \"block_kib\": {hidden.block_pages * 16}"
+    expect parse("\{{members}{limit}}").hidden == hidden
+  }
+}
+
 test "a layout that isn't a candidate is refused" {
   expect problem(`{"mapping": "page", "block_kib": 5120}`)
     .starts_with(`"block_kib": must be one of 128, 192, 256,`)

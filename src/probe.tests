@@ -104,8 +104,7 @@ test "a smaller budget makes the first writes of the same run" (
 test "the worst noise only costs more writes" {
   set_time_limit(120s)
   timing = Timing { erase_us: 1600, jitter_percent: 100, stall_percent: 50, stall_us: 1500 }
-  for seed in 0..layout.layouts.size by 7 {
-    hidden = layout.layouts[seed]
+  for seed, hidden in layout.layouts {
     expect probe_simulated(hidden, timing, seed, ample).seen.fitting_layouts() == [hidden]
   }
 }
