@@ -2,7 +2,7 @@
 
 ## Open questions about the spec
 - **Is it enough that the contents never change?** The spec says that they're restored when probing ends. Each probing write puts back the bytes that the page already held, so a run that's cut short leaves nothing to undo, and no budget goes on undoing. A card that skipped writes of unchanged data would defeat this. No simulated card does.
-- **Which cards can there be?** The spec names none. The candidates are three mapping styles, blocks from 128 KiB to 16 MiB (a power of two, or three times one) and 1 to 16 open blocks. The prober chooses among these, and a card file that describes anything else is refused.
+- **Which cards can there be?** The spec names none. The candidates are three mapping styles, blocks from 128 KiB to 16 MiB (a power of two, or three times one) and 1 to 16 open blocks. The prober chooses among these, and a card file that describes anything else is refused. It stops once one candidate is left, even by elimination, so a card from outside the list could be taken for one on it: a card that never erased would be called page-mapped, with 16 MiB blocks.
 - **Is the approved card probed too?** No. Its layout is taken as known, as from a data sheet, so the whole budget goes to the card under test.
 
 ## Rules that must always hold

@@ -1,5 +1,9 @@
 // These tests run the real main on a simulated machine.
+import sim
 import server/scenarios { CommandResult, run_command, start_command }
+import ./card { Micros, Page }
+import ./evidence { Measurement }
+import ./regions { Write }
 import ./sim/simulated { Timing }
 
 const hybrid_report: Str = embed "../test/hybrid.out"
@@ -146,4 +150,57 @@ test "a card that wasn't restored is reported" {
   expect status_of(outcome, none) == :damaged
   expect status_of(outcome, layout.layouts[each(0, 1)]).exit_code == 4
   expect report.summary("a", outcome, 3000).ends_with("NOT RESTORED in these pages: 7, 9\n")
+}
+
+// Takes these times in turn, whatever is written, so it needn't be like any candidate.
+type ScriptedCard { times: List<u32>, writes: Size = 0 }
+
+ScriptedCard is Card {
+  fn read(self, _page: Page) -> List<u8> { [] }
+
+  fn write(edit self, _page: Page, _bytes: [u8]) -> Micros {
+    @writes += 1
+    Int(@times[@writes % @times.size])
+  }
+}
+
+fn probe_never_slow() -> Outcome {
+  with Card = ScriptedCard { times: [400] } { probe.probe(3000) }
+}
+
+// The prober trusts that the card is a candidate, and stops when just one is left. See NOTES.md.
+test "a card that never erases is taken for the candidate that erases least" {
+  expect probe_never_slow().seen.fitting_layouts()
+    == [Layout { mapping: :page, block_pages: 1024, open_limit: none }]
+}
+
+test "if no candidate fits, the card is undecided, and the report says why" {
+  var outcome = probe_never_slow()
+  fast = Measurement { write: Write { page: 0, pattern: :next_page }, time: 400 }
+  for _ in 0..1024 { outcome.seen.add(fast) }
+  expect status_of(outcome, each(none, some(layout.layouts[0]))) == :undecided
+  expect report.summary("a", outcome, 3000).count("unknown (no candidate fits)") == 3
+  expect report.evidence_section(outcome.seen)
+    .ends_with("Every candidate needed some write to be slow that was fast.\n")
+}
+
+type Times = List<u32> where it.size > 0
+
+test "whatever the times, the report agrees with the exit code" (times: Times, budget: u8) {
+  set_time_limit(120s)
+  outcome = with Card = ScriptedCard { times } { probe.probe(4 * Int(budget)) }
+  fitting = outcome.seen.fitting_layouts()
+  is_unknown = report.summary("a", outcome, outcome.writes).contains("unknown")
+  expect is_unknown == (status_of(outcome, none) is :undecided)
+  expect report.evidence_section(outcome.seen).starts_with("Evidence")
+
+  approved = sim.one_of(fitting.first_items(1) + layout.layouts[..1])
+  headline = match status_of(outcome, approved) {
+    :settled => "SAME"
+    :undecided => "UNDECIDED"
+    :different => "DIFFERENT"
+    :damaged => panic("the card always reads the same")
+  }
+
+  expect report.differences("b", approved, fitting).starts_with("Compared with b: {headline}\n")
 }
