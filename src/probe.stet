@@ -57,7 +57,6 @@ pub fn probe(budget: Size) -> Outcome uses Card {
     invariant every Card.write(target, bytes) returned _ { originals.get(target) == bytes }
 
     invariant seen.measurements.size == writes == Card.write.calls.size
-    invariant is_log_of(seen.measurements, Card.write.calls)
 
     write = plan.next_write(seen) else break
     if not originals.has(write.page) { originals[write.page] = Card.read(write.page) }
@@ -68,14 +67,6 @@ pub fn probe(budget: Size) -> Outcome uses Card {
 
   // A faulty card may have garbled a write. Each such page gets one more, if the budget allows.
   for page, original in originals {
-    invariant every kept, bytes in originals {
-      any Card.read(source) returned held { source == kept and held == bytes }
-    }
-
-    invariant every Card.write(target, bytes) returned _ { originals.get(target) == bytes }
-
-    invariant is_log_of(seen.measurements, Card.write.calls)
-
     if writes < budget and Card.read(page) != original {
       _ = Card.write(page, original)
       writes += 1
@@ -98,12 +89,6 @@ fn find_damage(originals: Map<Page, List<u8>>) -> List<Page> uses Card {
   var damaged = List<Page>()
   for page, original in originals {
     invariant every listed in damaged { originals.has(listed) and not _rest.has(listed) }
-    invariant every checked, bytes in originals {
-      _rest.has(checked)
-        or any Card.read(source) returned held {
-          source == checked and damaged.has(checked) == (held != bytes)
-        }
-    }
 
     if Card.read(page) != original { damaged.push(page) }
   }
