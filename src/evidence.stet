@@ -113,6 +113,12 @@ pub fn Evidence.new() -> Evidence {
 }
 
 pub fn phase_count(suspect: Layout) -> Size {
+  // Every layout has a candidate, and a page-mapped one has one for any write that could erase.
+  claim result >= 1
+  claim if suspect.mapping is :page {
+    every index: Size { index % suspect.block_pages < result }
+  }
+
   if suspect.mapping is :page { suspect.block_pages } else { 1 }
 }
 
