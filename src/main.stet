@@ -143,7 +143,12 @@ spec fn promised_exit_code() -> Int {
 }
 
 fn main() -> u8 {
+  claim cli.read<Options> called
   claim after cli.read<Options>(_, _, _, _, _) returned _ { run called }
+  claim before run(options) {
+    last cli.read<Options>(_, _, _, _, _) returned given and identical(given, options)
+  }
+
   claim if run returned _ { result == promised_exit_code() }
   claim if run failed _ { result == 2 }
 

@@ -40,7 +40,7 @@ fn used_controller(hidden: Layout, edit rng: Rng) -> Controller {
 }
 
 fn Timing.duration(self, work: Work, edit noise: Rng) -> Micros {
-  // The prober's limit is twice the quickest write. Unless every write so far has stalled, these
+  // The prober's limit is twice the quickest write. If some plain write didn't stall, these
   // put it between 2 and 4 times `write_us`, so jitter stays under it and an erase goes over.
   claim if work.programs >= 1 { result >= @write_us }
   claim if work.programs >= 1 and work.erases >= 1 { result > 4 * @write_us }
