@@ -108,6 +108,23 @@ test "a card with unknown properties can fail, but can't pass" with scenarios {
   })
 }
 
+// Probes a card that stalls this often, with its own file as the approved one.
+fn compare_with_itself(members: Str, stall_percent: Int, seed: Int, budget: Int) -> CommandResult {
+  timing = "\{\"stall_percent\": {stall_percent}}"
+  scenarios.write_file("noisy", "\{{members}, \"seed\": {seed}, \"timing\": {timing}}")
+  run_command("noisy --approved noisy --budget {budget}")
+}
+
+const small_hybrid = `"mapping": "hybrid", "block_kib": 128, "open_blocks": 4`
+
+// With these seeds, all 28 of the calibration's writes stall.
+test "a card whose opening stalled isn't taken for another" with scenarios {
+  with_tool(() => {
+    result = compare_with_itself(small_hybrid, 50, each(1_183_356_798, 1_004_048_852), 3000)
+    expect result.exit_code != 1 and not result.stdout.contains("mapping style     page")
+  })
+}
+
 test "every write can be listed" with scenarios {
   with_tool(() => {
     listing = run_command("hybrid -v").stdout
