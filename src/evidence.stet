@@ -30,6 +30,11 @@ pub type Evidence {
   // The tally covers every write, once there's a limit to judge them by.
   claim @tally.sums_up(if @fast_limit is none { [] } else { @measurements }, @fast_limit else 0)
 
+  // However the opening went, no write passes for fast if another took under half as long.
+  claim if @fast_limit is some(limit) {
+    every it in @measurements { limit <= 2 * it.time }
+  }
+
 type Tally {
   candidates: List<Candidate>,  // those that no fast write has ruled out
   fast_writes: Size = 0,

@@ -1,3 +1,4 @@
+import random { Rng }
 import sim
 import ./card { Micros }
 import ./layout { Layout, Mapping, OpenLimit }
@@ -107,6 +108,37 @@ test "the worst noise only costs more writes" {
   for seed, hidden in layout.layouts {
     expect probe_simulated(hidden, timing, seed, ample).seen.fitting_layouts() == [hidden]
   }
+}
+
+// Its first writes all stall, for up to a thousand times as long as an erase takes.
+type SlowStarter { sound: SimulatedCard, stalls_left: Size, noise: Rng }
+
+SlowStarter is Card {
+  fn read(edit self, page: Page) -> List<u8> { read_page(edit @sound, page) }
+
+  fn write(edit self, page: Page, bytes: [u8]) -> Micros {
+    time = with Card = edit @sound { Card.write(page, bytes) }
+    if @stalls_left == 0 { return time }
+    @stalls_left -= 1
+    time + @noise.below(1000 * Timing {}.erase_us)
+  }
+}
+
+fn probe_slow_starter(hidden: Layout, stalls: Size, seed: Int, budget: Size) -> Outcome {
+  sound = SimulatedCard(hidden, Timing {}, seed)
+  with Card = SlowStarter { sound, stalls_left: stalls, noise: random.new(seed) } { probe(budget) }
+}
+
+test "a card that stalled throughout its opening still fits its own layout" (
+  mapping: Mapping,
+  size: SizeIndex,
+  limit: OpenLimit,
+  seed: Int,
+) {
+  set_time_limit(120s)
+  hidden = drawn_layout(mapping, size, limit)
+  outcome = probe_slow_starter(hidden, planner.opening_writes, seed, 200)
+  expect outcome.seen.fitting_layouts().has(hidden)
 }
 
 test "a card can be probed again, with the blocks that the last run left open" {
