@@ -35,6 +35,11 @@ pub type Evidence {
     every it in @measurements { limit <= 2 * it.time }
   }
 
+  // The limit is no lower than that needs, so jitter never passes for a stall.
+  claim if @fast_limit is some(limit) {
+    any it in @measurements { limit == 2 * it.time }
+  }
+
 type Tally {
   candidates: List<Candidate>,  // those that no fast write has ruled out
   fast_writes: Size = 0,
@@ -100,6 +105,12 @@ pub spec fn count_unexplained(
 pub fn Evidence.new() -> Evidence {
   claim result.measurements.size == 0 and result.fast_limit is none
 
+  Evidence { tally: Tally() }
+}
+
+fn Tally.new() -> Tally {
+  claim every limit: Int { result.sums_up([], limit) }
+
   var candidates = List<Candidate>()
   for at, suspect in layout.layouts {
     invariant every done in layout.layouts[..at] {
@@ -114,7 +125,7 @@ pub fn Evidence.new() -> Evidence {
     }))
   }
 
-  Evidence { tally: Tally { candidates } }
+  Tally { candidates }
 }
 
 pub fn phase_count(suspect: Layout) -> Size {
@@ -140,28 +151,24 @@ fn fast_limit_for(quickest: Micros) -> Micros { 2 * quickest }
 pub fn Evidence.add(edit self, measurement: Measurement) {
   claim @measurements == old @measurements + [measurement]
 
-  // The limit is set once, when the calibration ends, at twice the quickest write so far.
-  claim if old @fast_limit is some(limit) {
-    @fast_limit == limit
-  } else if @fast_limit is some(limit) {
-    (any it in @measurements { limit == 2 * it.time })
-      and every it in @measurements { limit <= 2 * it.time }
-  }
-
-  claim if old @fast_limit is none {
-    (@fast_limit is none)
-      == (@measurements.count(it => it.write.pattern is :next_page) < calibration_writes)
-  }
+  // There's a limit from the end of the calibration on.
+  claim (@fast_limit is none)
+    == (old @fast_limit is none
+      and @measurements.count(it => it.write.pattern is :next_page) < calibration_writes)
 
   @measurements.push(measurement)
-  if @fast_limit is some(limit) { return @tally.weigh_last(@measurements, limit) }
-  if @measurements.count(it => it.write.pattern is :next_page) < calibration_writes { return }
+  if @fast_limit is some(limit) {
+    if limit <= fast_limit_for(measurement.time) { return @tally.weigh_last(@measurements, limit) }
+  } else if @measurements.count(it => it.write.pattern is :next_page) < calibration_writes {
+    return
+  }
 
+  // There's a new limit, so every write is weighed afresh.
   quickest = @measurements.min_by(it => it.time) else panic("a measurement was just added")
   limit = fast_limit_for(quickest.time)
   @fast_limit = limit
+  @tally = Tally()
   for index in 0..@measurements.size {
-    // The tally catches up on the writes that were made before there was a limit.
     invariant @tally.sums_up(@measurements[..index], limit)
 
     @tally.weigh_last(@measurements[..index + 1], limit)

@@ -40,6 +40,16 @@ test "nothing is ruled out until the card's speed is known" {
   expect seen.fitting_layouts().all(it => it.mapping is not :page)
 }
 
+test "a quicker write lowers the limit, and brings back what the old one ruled out" {
+  var seen = Evidence()
+  seen.add_times(:new_region, slow, 1)
+  seen.add_times(:next_page, slow, calibration_writes)
+  expect seen.fitting_layouts().all(it => it.mapping is :page)
+
+  seen.add_times(:next_page, fast, 1)
+  expect seen.fast_limit == 2 * fast and seen.fitting_layouts() == layout.layouts
+}
+
 test "one fast write outweighs any number of slow ones" {
   var seen = calibrated(0)
   seen.add_times(:come_back(4), slow, 30)
