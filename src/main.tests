@@ -125,6 +125,14 @@ test "a card whose opening stalled isn't taken for another" with scenarios {
   })
 }
 
+// With the first seed, 26 of the calibration's writes stall, and with the second, all of them.
+test "a card whose opening stalled is still found in few writes" with scenarios {
+  with_tool(() => {
+    members = `"mapping": "block", "block_kib": 4096, "open_blocks": 4`
+    expect compare_with_itself(members, 50, each(61_960, 683_830_660), 1000).exit_code == 0
+  })
+}
+
 test "every write can be listed" with scenarios {
   with_tool(() => {
     listing = run_command("hybrid -v").stdout
