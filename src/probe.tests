@@ -141,6 +141,21 @@ test "a card that stalled throughout its opening still fits its own layout" (
   expect outcome.seen.fitting_layouts().has(hidden)
 }
 
+type OpeningStalls = Int where 0 <= it <= 48
+
+// A page-mapped card is left out, since its blocks decide how many writes it takes.
+test "however much of the opening stalls, a card with open blocks is found in few writes" (
+  fills_in_order: Bool,
+  size: SizeIndex,
+  limit: OpenLimit,
+  stalls: OpeningStalls,
+  seed: Int,
+) {
+  set_time_limit(120s)
+  hidden = drawn_layout(if fills_in_order { :block } else { :hybrid }, size, limit)
+  expect probe_slow_starter(hidden, stalls, seed, 1000).seen.fitting_layouts() == [hidden]
+}
+
 test "a card can be probed again, with the blocks that the last run left open" {
   hidden = Layout { mapping: each(:block, :hybrid), block_pages: 8, open_limit: each(1, 16) }
   with Card = SimulatedCard(hidden, Timing {}, 1) {
