@@ -175,6 +175,8 @@ pub fn Evidence.add(edit self, measurement: Measurement) {
   }
 }
 
+pub fn Evidence.fast_writes(self) -> Size { @tally.fast_writes }
+
 fn Tally.weigh_last(edit self, history: [Measurement], fast_limit: Micros) {
   proved require history.size > 0 and @sums_up(history[..history.size - 1], fast_limit)
   claim @sums_up(history, fast_limit)

@@ -12,6 +12,10 @@ const stages: List<List<Pattern>> = [
   patterns.informative.filter(pattern => pattern is :come_back(_)),
 ]
 
+// Until a card has made some fast writes, it may be one that nearly always stalls, and then a slow
+// write would take thousands of repeats to mean anything.
+const min_fast_writes = evidence.calibration_writes / 2
+
 pub type Planner { addresses: Regions, queued: Deque<Write> }
 
 // The opening pushes out whatever blocks the card had open, and then finds its speed.
@@ -38,10 +42,18 @@ pub fn Planner.next_write(edit self, seen: Evidence) -> Write? {
   // Probing goes on for just as long as two layouts fit.
   claim (result is none) == seen.is_conclusive()
 
+  // After 14 fast writes, every pattern is chosen for what it can tell apart.
+  claim before Planner.queue(_, pattern) {
+    seen.fast_writes() < 14 or choose_pattern returned pattern
+  }
+
   proof layout.sizes_are_listed()
   fits = seen.fits()
   if fits.all(fit => fit.candidate.layout == fits[0].candidate.layout) { return none }
-  if @queued.is_empty() { @queue(choose_pattern(fits)) }
+  if @queued.is_empty() {
+    @queue(if seen.fast_writes() < min_fast_writes { :next_page } else { choose_pattern(fits) })
+  }
+
   @queued.pop_front()
 }
 
