@@ -133,6 +133,17 @@ test "a card whose opening stalled is still found in few writes" with scenarios 
   })
 }
 
+// These budgets run out just as some stalls have fallen evenly, like a smaller block's erases.
+test "stalls that happen to line up don't make a card differ from itself" with scenarios {
+  with_tool(() => {
+    (block_kib, stall_percent, seed, budget) =
+      each((16_384, 50, 680_863, 2818), (16_384, 50, 1_196_590, 594), (12_288, 25, 6_074_017, 145))
+
+    members = "\"mapping\": \"page\", \"block_kib\": {block_kib}"
+    expect compare_with_itself(members, stall_percent, seed, budget).exit_code == 3
+  })
+}
+
 test "every write can be listed" with scenarios {
   with_tool(() => {
     listing = run_command("hybrid -v").stdout
