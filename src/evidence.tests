@@ -1,3 +1,4 @@
+import random { Rng }
 import ./patterns { Pattern }
 
 const fast = 400
@@ -88,4 +89,41 @@ test "a card that's never slow fits no layout" {
 
   seen.add_times(:next_page, fast, 1)
   expect seen.fitting_layouts().is_empty()
+}
+
+const largest = Layout { mapping: :page, block_pages: 1024, open_limit: none }
+const samples = 16
+
+// Runs `largest` with random stalls, and makes it stall wherever a rival would erase, until it no
+// longer fits. Returns the chance that those stalls would have come by themselves.
+fn chance_of_imitation(rival_pages: Int, stall_rate: F64, edit rng: Rng) -> F64 {
+  (true_phase, rival_phase) = (rng.below(largest.block_pages), rng.below(rival_pages))
+  var seen = Evidence(), luck = 1.0
+  for index in 0..6000 {
+    is_erase = index % largest.block_pages == true_phase
+    is_planted = not is_erase and index % rival_pages == rival_phase
+    is_delayed = is_erase or is_planted or rng.chance(stall_rate)
+    seen.add_times(:next_page, if is_delayed { slow } else { fast }, 1)
+    if is_planted {
+      luck *= stall_rate
+      if not seen.fitting_layouts().has(largest) { return luck }
+    }
+  }
+
+  0.0
+}
+
+// Too rare a thing to wait for, so this adds up its chance over every rival and starting write.
+test "stalls make a page-mapped card lose its layout in under one run in ten million" {
+  set_time_limit(120s)
+  stall_rate = each(0.1, 0.25, 0.5)
+  var rng = random.new(1), risk = 0.0
+  for rival_pages in layout.block_sizes.filter(pages => pages < largest.block_pages) {
+    for _ in 0..samples {
+      risk += F64(rival_pages) * chance_of_imitation(rival_pages, stall_rate, edit rng)
+        / F64(samples)
+    }
+  }
+
+  expect risk < 1e-7
 }
