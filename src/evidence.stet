@@ -14,6 +14,9 @@ pub const calibration_writes = 28
 // comparisons, and at a million to one, the noisiest cards were sometimes misjudged.
 const min_likelihood = 1e-8
 
+// There are thousands of page-mapped candidates, and stalls need only line up with one of them.
+const min_likelihood_out_of_step = 1e-12
+
 pub data Measurement { write: Write, time: Micros }
 
 // A page-mapped card erases once in each `block_pages` writes, and `phase` says at which of them.
@@ -144,6 +147,20 @@ pub fn Candidate.expects_slow(self, index: Size, write: Write) -> Bool {
   write.pattern.slows(@layout)
 }
 
+// Whether this is a page-mapped candidate whose erases don't include all of a rival's. Of each
+// block size, at most one phase is in step with a rival, so luck has few chances to favor those.
+fn Candidate.is_out_of_step(self, rival: Layout, rival_phase: Int) -> Bool {
+  claim if @layout.mapping is :page and not result {
+    rival.mapping is :page and needs_slow(@layout, @phase, rival_phase, :next_page)
+  }
+
+  pages = @layout.block_pages
+  is_in_step =
+    rival.mapping is :page and rival.block_pages % pages == 0 and rival_phase % pages == @phase
+
+  @layout.mapping is :page and not is_in_step
+}
+
 // Jitter can double a plain write, and an erase adds more than three of them.
 fn fast_limit_for(quickest: Micros) -> Micros { 2 * quickest }
 
@@ -203,20 +220,24 @@ pub spec fn chance(known: Size, stalls: Size, fast_writes: Size) -> F64 {
   chance(known, stalls - 1, fast_writes) * (F64(stalls) / F64(stalls + fast_writes + 1))
 }
 
-// The odds are written out here, so that loosening `min_likelihood` breaks the proof.
-pub spec fn are_too_many(known: Size, stalls: Size, fast_writes: Size) -> Bool {
-  any some_of_them in known + 1..=stalls { chance(known, some_of_them, fast_writes) < 1e-8 }
+pub spec fn are_too_many(known: Size, stalls: Size, fast_writes: Size, floor: F64) -> Bool {
+  any some_of_them in known + 1..=stalls { chance(known, some_of_them, fast_writes) < floor }
 }
 
-spec fn Tally.fewest_unexplained(self) -> Size {
-  claim every kept in @candidates { result <= kept.unexplained }
-  claim @candidates.size == 0 or any kept in @candidates { result == kept.unexplained }
+fn Tally.best(self) -> Candidate? {
+  claim (result is none) == (@candidates.size == 0)
+  claim if result is some(best) {
+    @candidates.has(best) and every kept in @candidates { best.unexplained <= kept.unexplained }
+  }
 
-  @candidates.min_by(kept => kept.unexplained)?.unexplained else 0
+  @candidates.min_by(kept => kept.unexplained)
 }
 
-spec fn Tally.is_credible(self, unexplained: Size) -> Bool {
-  not are_too_many(@fewest_unexplained(), unexplained, @fast_writes)
+// The odds are written out here, so that loosening either constant breaks the proof.
+spec fn Tally.is_credible(self, suspect: Layout, phase: Int, unexplained: Size) -> Bool {
+  best = @best() else return true
+  floor = if best.is_out_of_step(suspect, phase) { 1e-12 } else { 1e-8 }
+  not are_too_many(best.unexplained, unexplained, @fast_writes, floor)
 }
 
 // What it means to fit: no fast write rules the layout out, and not too many slow ones are against
@@ -224,47 +245,55 @@ spec fn Tally.is_credible(self, unexplained: Size) -> Bool {
 pub spec fn Evidence.allows(self, suspect: Layout, phase: Int) -> Bool {
   limit = @fast_limit else return true
   not rules_out(@measurements, limit, suspect, phase)
-    and @tally.is_credible(count_unexplained(@measurements, limit, suspect, phase))
+    and @tally.is_credible(suspect, phase, count_unexplained(@measurements, limit, suspect, phase))
 }
 
 // Returns the candidates that fit the measurements. There are none if each has been ruled out.
 pub fn Evidence.fits(self) -> List<Fit> {
   claim every fit in result { layout.layouts.has(fit.candidate.layout) }
   claim every fit in result {
-    @tally.candidates.has(fit.candidate) and @tally.is_credible(fit.candidate.unexplained)
+    kept = fit.candidate
+    @tally.candidates.has(kept) and @tally.is_credible(kept.layout, kept.phase, kept.unexplained)
   }
 
   claim every kept in @tally.candidates {
-    if @tally.is_credible(kept.unexplained) {
+    if @tally.is_credible(kept.layout, kept.phase, kept.unexplained) {
       any fit in result { fit.candidate == kept }
     }
   }
 
-  best = @tally.candidates.min_by(candidate => candidate.unexplained) else return []
-  likelihoods = @likelihoods_after(best.unexplained)
-  @tally.candidates.filter_map(candidate => Fit {
-    candidate,
-    likelihood: try likelihoods.get(candidate.unexplained - best.unexplained),
+  best = @tally.best() else return []
+  usual = @likelihoods_after(best.unexplained, min_likelihood)
+  out_of_step = @likelihoods_after(best.unexplained, min_likelihood_out_of_step)
+  @tally.candidates.filter_map(candidate => {
+    likelihoods = if best.is_out_of_step(candidate.layout, candidate.phase) {
+      out_of_step[..]
+    } else {
+      usual[..]
+    }
+
+    Fit { candidate, likelihood: try likelihoods.get(candidate.unexplained - best.unexplained) }
   })
 }
 
 // Returns how likely it is that 0, 1, 2 … more of the slow writes were stalls, for as long as
-// that's credible. The card's rate of stalls isn't known, so this uses Laplace's rule of
-// succession, and a noisier card needs more repeats.
-fn Evidence.likelihoods_after(self, known_stalls: Size) -> List<F64> {
+// that's no less than `floor`. The card's rate of stalls isn't known, so this uses Laplace's rule
+// of succession, and a noisier card needs more repeats.
+fn Evidence.likelihoods_after(self, known_stalls: Size, floor: F64) -> List<F64> {
   claim every stalls in known_stalls..=@measurements.size {
-    (stalls - known_stalls >= result.size) == are_too_many(known_stalls, stalls, @tally.fast_writes)
+    (stalls - known_stalls >= result.size)
+      == are_too_many(known_stalls, stalls, @tally.fast_writes, floor)
   }
 
   var likelihoods: List<F64> = [1.0], likelihood = 1.0
   for stalls in known_stalls + 1..=@measurements.size {
     invariant every fewer in known_stalls + 1..stalls {
-      not (chance(known_stalls, fewer, @tally.fast_writes) < 1e-8)
+      not (chance(known_stalls, fewer, @tally.fast_writes) < floor)
     }
 
     likelihood *= F64(stalls) / F64(stalls + @tally.fast_writes + 1)
     prove identical(likelihood, chance(known_stalls, stalls, @tally.fast_writes))
-    if likelihood < min_likelihood { break }
+    if likelihood < floor { break }
     likelihoods.push(likelihood)
   }
 
@@ -304,14 +333,17 @@ pub proof fn a_few_stalls_never_mislead(
     seen.fitting_layouts().has(hidden)
   }
 
-  if seen.measurements.size <= 10_000 {
-    two_stalls_are_credible(seen.tally.fewest_unexplained(), stalls, seen.tally.fast_writes)
+  if seen.measurements.size <= 10_000 and seen.tally.best() is some(best) {
+    two_stalls_are_credible(best.unexplained, stalls, seen.tally.fast_writes)
   }
 }
 
 proof fn two_stalls_are_credible(known: Size, stalls: Size, fast_writes: Size) {
   require fast_writes <= 10_000
-  claim if stalls <= 2 { not are_too_many(known, stalls, fast_writes) }
+  claim if stalls <= 2 {
+    not are_too_many(known, stalls, fast_writes, 1e-8)
+      and not are_too_many(known, stalls, fast_writes, 1e-12)
+  }
 
   prove chance(0, 1, fast_writes) >= 9e-5
   prove chance(1, 2, fast_writes) >= 1.9e-4
