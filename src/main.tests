@@ -22,6 +22,13 @@ fn with_tool(scene: fn()) {
   )
 }
 
+// Probes a card that stalls this often, with its own file as the approved one.
+fn compare_with_itself(members: Str, stall_percent: Int, seed: Int, budget: Int) -> CommandResult {
+  timing = "\{\"stall_percent\": {stall_percent}}"
+  scenarios.write_file("noisy", "\{{members}, \"seed\": {seed}, \"timing\": {timing}}")
+  run_command("noisy --approved noisy --budget {budget}")
+}
+
 test "a report has the findings and the evidence" with scenarios {
   with_tool(() => {
     expect run_command("hybrid") == CommandResult { stdout: hybrid_report }
@@ -34,6 +41,17 @@ test "a page-mapped card's block size is shown by how often it erases" with scen
     expect result.exit_code == 0
     expect result.stdout.contains("block size        512 KiB\n  open-block limit  no limit\n")
     expect result.stdout.contains("One write in every 32 was slow")
+  })
+}
+
+test "a block size that was found with no erase to show for it still has evidence" with scenarios {
+  with_tool(() => {
+    members = `"mapping": "page", "block_kib": 16384`
+    result = compare_with_itself(members, 0, 1, 3000)
+    expect result.exit_code == 0 and not result.stdout.contains("One write in every")
+    expect result.stdout.contains(
+      "A page-mapped card with blocks under 16 MiB would have erased at one of the fast writes.\n"
+    )
   })
 }
 
@@ -106,13 +124,6 @@ test "a card with unknown properties can fail, but can't pass" with scenarios {
     expect unlike.exit_code == 1
     expect unlike.stdout.contains("was no limit, now unknown (could be 1 to 16)\n")
   })
-}
-
-// Probes a card that stalls this often, with its own file as the approved one.
-fn compare_with_itself(members: Str, stall_percent: Int, seed: Int, budget: Int) -> CommandResult {
-  timing = "\{\"stall_percent\": {stall_percent}}"
-  scenarios.write_file("noisy", "\{{members}, \"seed\": {seed}, \"timing\": {timing}}")
-  run_command("noisy --approved noisy --budget {budget}")
 }
 
 const small_hybrid = `"mapping": "hybrid", "block_kib": 128, "open_blocks": 4`
