@@ -2,7 +2,7 @@
 import sim
 import server/scenarios { CommandResult, run_command, start_command }
 import ./card { Micros, Page }
-import ./evidence { Measurement }
+import ./evidence { Evidence, Measurement }
 import ./regions { Write }
 import ./sim/simulated { Timing }
 
@@ -250,4 +250,43 @@ test "whatever the times, the report agrees with the exit code" (times: Times, b
   }
 
   expect report.differences("b", approved, fitting).starts_with("Compared with b: {headline}\n")
+}
+
+type SizeIndex = Int where 0 <= it < 15
+type ShortBudget = Int where 48 <= it <= 1500
+
+// Whether the writes could be from a page-mapped card with blocks of this size.
+fn could_erase_every(pages: Int, seen: Evidence) -> Bool {
+  limit = seen.fast_limit else return true
+  var fast_phases = Set<Int>()
+  for index, it in seen.measurements {
+    if it.write.pattern is not :warm_up and it.time <= limit { fast_phases.add(index % pages) }
+  }
+
+  fast_phases.size < pages
+}
+
+test "the evidence accounts for each block size that a page-mapped card's finding leaves out" (
+  size: SizeIndex,
+  timing: Timing,
+  seed: Int,
+  budget: ShortBudget,
+) {
+  set_time_limit(120s)
+  hidden = Layout { mapping: :page, block_pages: layout.block_sizes[size], open_limit: none }
+  seen = (with Card = SimulatedCard(hidden, timing, seed) { probe.probe(budget) }).seen
+  fitting = seen.fitting_layouts()
+  if fitting.any(it => it.mapping is not :page) { return }
+
+  text = report.evidence_section(seen)
+  smallest = layout.block_sizes.first_where(pages => could_erase_every(pages, seen))
+    else panic("the card's own size is possible")
+
+  expect fitting[0].block_pages == smallest
+  expect text.contains("blocks under {layout.size_text(smallest)} would have erased")
+    == (smallest > layout.min_block_pages)
+
+  if fitting.all(it => it.block_pages < layout.max_block_pages) {
+    expect text.contains("One write in every")
+  }
 }
