@@ -76,7 +76,7 @@ pub fn evidence_section(seen: Evidence) -> Text {
   }
 
   table = unicode.format_table(rows, [:left, :right, :right, :right])
-  section("Evidence (slow is over {milliseconds(fast_limit)})", table + explain_slow_writes(seen))
+  section("Evidence (slow is over {milliseconds(fast_limit)})", table + explain_best_fit(seen))
 }
 
 pub fn every_write(seen: Evidence) -> Text {
@@ -111,14 +111,27 @@ fn slow_condition(pattern: Pattern) -> Text {
   }
 }
 
-// Says what the best candidate makes of the slow writes that their patterns don't account for.
-fn explain_slow_writes(seen: Evidence) -> Text {
+// Says what the table of patterns can't: how often a page-mapped card erases, and which slow writes
+// the best candidate takes for noise.
+fn explain_best_fit(seen: Evidence) -> Text {
   fits = seen.fits()
   best = fits.min_by(fit => fit.candidate.unexplained)?.candidate
     else return "Every candidate needed some write to be slow that was fast.\n"
 
   var text = ""
   if best.layout.mapping is :page {
+    // A smaller block explains about as many slow writes or more, so only a fast one can drop it.
+    smallest = fits
+        .filter(fit => fit.candidate.layout.mapping is :page)
+        .map(fit => fit.candidate.layout.block_pages)
+        .min()
+      else panic("the best fit is page-mapped")
+
+    if smallest > layout.min_block_pages {
+      text.add("A page-mapped card with blocks under {layout.size_text(smallest)} ")
+      text.add("would have erased at one of the fast writes.\n")
+    }
+
     var erases = List<Int>()
     for index, it in seen.measurements {
       if it.write.pattern is not :warm_up and best.expects_slow(index, it.write) {
