@@ -168,6 +168,30 @@ test "every write can be listed" with scenarios {
   })
 }
 
+test "the card that's probed has its file's seed and timing" with scenarios {
+  with_tool(() => {
+    scenarios.write_file(
+      "own",
+      """
+        \{"mapping": "page", "block_kib": 128, "seed": 5, "timing": \{"write_us": 700,
+        "erase_us": 9000, "jitter_percent": 60, "stall_percent": 10, "stall_us": 20000}}
+        """,
+    )
+
+    hidden = Layout { mapping: :page, block_pages: 8, open_limit: none }
+    timing = Timing {
+      write_us: 700,
+      erase_us: 9000,
+      jitter_percent: 60,
+      stall_percent: 10,
+      stall_us: 20_000,
+    }
+
+    outcome = with Card = SimulatedCard(hidden, timing, 5) { probe.probe(3000) }
+    expect run_command("own -v").stdout.ends_with(report.every_write(outcome.seen))
+  })
+}
+
 test "a bad file or option stops the run before any card is probed" with scenarios {
   with_tool(() => {
     expect run_command("hybrid x")
