@@ -276,6 +276,17 @@ test "whatever the times, the report agrees with the exit code" (times: Times, b
   expect report.differences("b", approved, fitting).starts_with("Compared with b: {headline}\n")
 }
 
+test "the table and the listing call a write slow from just over the limit" {
+  outcome = with Card = ScriptedCard { times: [400, 800, 801, 400] } { probe.probe(48) }
+  rows = report.evidence_section(outcome.seen).lines().map(line => line.words().list().join(" "))
+  expect rows[0] == "Evidence (slow is over 0.800 ms)"
+  expect rows[2] == "the next page 28 8 0.400 ms"
+
+  for line in report.every_write(outcome.seen).lines()[2..] {
+    expect line.contains("slow") == line.contains("0.801 ms")
+  }
+}
+
 type SizeIndex = Int where 0 <= it < 15
 type ShortBudget = Int where 48 <= it <= 1500
 
