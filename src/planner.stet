@@ -47,6 +47,8 @@ pub fn Planner.next_write(edit self, seen: Evidence) -> Write? {
     seen.fast_writes() < 14 or choose_pattern returned pattern
   }
 
+  claim before choose_pattern(weighed) { identical(weighed, seen.fits()[..]) }
+
   proof layout.sizes_are_listed()
   fits = seen.fits()
   if fits.all(fit => fit.candidate.layout == fits[0].candidate.layout) { return none }
