@@ -186,6 +186,7 @@ pub fn Evidence.add(edit self, measurement: Measurement) {
   @fast_limit = limit
   @tally = Tally()
   for index in 0..@measurements.size {
+    // The new tally has caught up on the writes before this one, judged by the new limit.
     invariant @tally.sums_up(@measurements[..index], limit)
 
     @tally.weigh_last(@measurements[..index + 1], limit)
