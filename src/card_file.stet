@@ -1,5 +1,6 @@
 // Reads the JSON file that describes a card.
 import json { Json }
+import ./approval { Quickest, Standard }
 import ./card
 import ./layout { BlockPages, Layout, Mapping, OpenLimit }
 import ./sim/simulated { Timing }
@@ -14,12 +15,32 @@ data CardFile {
   open_blocks: OpenLimit?,
   timing: Timing = Timing {},
   seed: Int = 1,
+  quickest_us: Quickest??,  // This tells a null, which is refused, from a member that's left out.
 }
 
 CardFile is Json
 
+// Reads a card that's to be probed.
 pub fn parse(source: [u8]) -> Description {
-  file = json.decode_strict<CardFile>(source) catch e { fail Invalid { message: "{e}" } }
+  file = decode(source)
+  if file.quickest_us is not none {
+    fail Invalid { message: "\"quickest_us\": is only for an approved file" }
+  }
+
+  Description { hidden: layout_in(file), timing: file.timing, seed: file.seed }
+}
+
+pub fn parse_approved(source: [u8]) -> Standard {
+  file = decode(source)
+  if file.quickest_us is some(none) { fail Invalid { message: "\"quickest_us\": can't be null" } }
+  Standard { layout: layout_in(file), quickest: file.quickest_us else none }
+}
+
+fn decode(source: [u8]) -> CardFile {
+  json.decode_strict<CardFile>(source) catch e { fail Invalid { message: "{e}" } }
+}
+
+fn layout_in(file: CardFile) -> Layout {
   block_pages = layout.block_sizes.first_where(pages => pages * card.page_kib == file.block_kib)
     else fail Invalid { message: "\"block_kib\": must be one of {sizes_in_kib()}" }
 
@@ -28,8 +49,7 @@ pub fn parse(source: [u8]) -> Description {
     fail Invalid { message: "\"open_blocks\": {rule} for {file.mapping.name} mapping" }
   }
 
-  hidden = Layout { mapping: file.mapping, block_pages, open_limit: file.open_blocks }
-  Description { hidden, timing: file.timing, seed: file.seed }
+  Layout { mapping: file.mapping, block_pages, open_limit: file.open_blocks }
 }
 
 fn sizes_in_kib() -> Text {

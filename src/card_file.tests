@@ -44,3 +44,23 @@ test "timing that could mislead the prober is refused" {
 test "a misspelled name isn't ignored" {
   expect problem(with_timing(`"stal_percent": 5`)).contains("stal_percent")
 }
+
+fn with_quickest(value: Str) -> Text {
+  `{"mapping": "page", "block_kib": 128, "quickest_us": ` + value + "}"
+}
+
+test "an approved file may have a quickest write, of any whole number from 1" {
+  time = each(1, 400, Int.max_value())
+  expect parse_approved(with_quickest("{time}")).quickest == time
+  expect parse_approved(with_timing(`"write_us": 100`)).quickest is none
+}
+
+test "any other quickest write is refused" {
+  value = each("0", "-1", "1.5", `"400"`, "null", "9223372036854775808")
+  expect parse_approved(with_quickest(value)) fails Invalid { .. }
+}
+
+test "a card to be probed can't have a quickest write" {
+  expect problem(with_quickest(each("400", "null")))
+    == `"quickest_us": is only for an approved file`
+}

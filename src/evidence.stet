@@ -193,6 +193,15 @@ pub fn Evidence.add(edit self, measurement: Measurement) {
   }
 }
 
+pub fn Evidence.quickest(self) -> Micros? {
+  claim (result is none) == (@measurements.size == 0)
+  claim if result is some(time) {
+    (any it in @measurements { it.time == time }) and every it in @measurements { time <= it.time }
+  }
+
+  @measurements.min_by(it => it.time)?.time
+}
+
 pub fn Evidence.fast_writes(self) -> Size { @tally.fast_writes }
 
 fn Tally.weigh_last(edit self, history: [Measurement], fast_limit: Micros) {

@@ -2,10 +2,10 @@
 import cli
 import io
 import system
+import ./approval { Measured, Standard }
 import ./card { Card }
 import ./card_file { Description }
 import ./findings
-import ./layout { Layout }
 import ./probe { Outcome }
 import ./report
 import ./sim/simulated { SimulatedCard }
@@ -40,44 +40,52 @@ const trouble_code: u8 = 2
 
 type Trouble { message: Text }
 
-fn load(file: cli.File) -> Description {
+fn load<T: Owned>(file: cli.File, parse: fn([u8]) -> T fails card_file.Invalid) -> T {
   source = io.read(file.path()) catch e { fail Trouble { message: "{e.unquoted()}" } }
-  card_file.parse(source) catch e { fail Trouble { message: "{file.text()}: {e.message}" } }
+  parse(source) catch e { fail Trouble { message: "{file.text()}: {e.message}" } }
 }
 
-fn status_of(outcome: Outcome, approved: Layout?) -> Status {
+fn load_card(file: cli.File) -> Description { load(file, source => card_file.parse(source)) }
+
+fn load_approved(file: cli.File) -> Standard {
+  load(file, source => card_file.parse_approved(source))
+}
+
+fn status_of(outcome: Outcome, approved: Standard?) -> Status {
   // Damage is reported whatever was found.
   claim (result is :damaged) == (outcome.damaged_pages.size > 0)
 
-  // A sound card is settled exactly when one layout fits, which has to be any approved one.
+  // A sound card is settled exactly when one layout fits, and it meets any approved file.
   claim if result is not :damaged {
     fits = outcome.seen.fitting_layouts()
-    (result is :settled)
-      == (fits.size > 0 and every suspect in fits { suspect == (approved else fits[0]) })
+    (result is :settled) == match approved {
+      some(standard) => Measured(outcome.seen).meets(standard)
+      none => fits.size > 0 and every suspect in fits { suspect == fits[0] }
+    }
   }
 
   claim if result is not :damaged {
     (result is :different)
-      == (approved is some(expected) and findings.differs(outcome.seen.fitting_layouts(), expected))
+      == (approved is some(standard) and Measured(outcome.seen).differs_from(standard))
   }
 
   if not outcome.damaged_pages.is_empty() { return :damaged }
-  fitting = outcome.seen.fitting_layouts()
-  if approved is some(expected) {
-    return match findings.verdict(fitting, expected) {
+  measured = Measured(outcome.seen)
+  if approved is some(standard) {
+    return match measured.compare(standard) {
       :same => :settled
       :undecided => :undecided
       :different => :different
     }
   }
 
-  if findings.is_all_found(fitting) { :settled } else { :undecided }
+  if findings.is_all_found(measured.fitting) { :settled } else { :undecided }
 }
 
-fn report_on(name: Str, outcome: Outcome, approved: Layout?, options: Options) -> Text {
+fn report_on(name: Str, outcome: Outcome, approved: Standard?, options: Options) -> Text {
   var sections: List<Text> = [report.summary(name, outcome, options.budget)]
-  if options.approved is some(file) and approved is some(expected) {
-    sections.push(report.differences(file.text(), expected, outcome.seen.fitting_layouts()))
+  if options.approved is some(file) and approved is some(standard) {
+    sections.push(report.differences(file.text(), standard, Measured(outcome.seen)))
   }
 
   sections.push(report.evidence_section(outcome.seen))
@@ -99,8 +107,8 @@ fn run(options: Options) -> Status {
 
   claim before status_of(_, approved) {
     match options.approved {
-      some(named) => any load(file) returned loaded {
-        identical(file, named) and approved == loaded.hidden
+      some(named) => any load_approved(file) returned loaded {
+        identical(file, named) and approved == loaded
       }
       none => approved is none
     }
@@ -113,8 +121,8 @@ fn run(options: Options) -> Status {
   }
 
   // A mistake in any file stops the run before a card is written to.
-  descriptions = options.cards.map(file => load(file))
-  approved = options.approved.map(file => load(file).hidden)
+  descriptions = options.cards.map(file => load_card(file))
+  approved = options.approved.map(file => load_approved(file))
 
   var worst = Status.settled
   for at, description in descriptions {

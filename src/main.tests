@@ -3,6 +3,7 @@ import sim
 import server/scenarios { CommandResult, run_command, start_command }
 import ./card { Micros, Page }
 import ./evidence { Evidence, Measurement }
+import ./layout { Layout }
 import ./regions { Write }
 import ./sim/simulated { Timing }
 
@@ -126,6 +127,69 @@ test "a card with unknown properties can fail, but can't pass" with scenarios {
   })
 }
 
+// Writes the file of a card with no noise, whose quickest write is exactly `write_us`.
+fn write_quiet_card(name: Str, members: Str, write_us: Int) {
+  timing = `"erase_us": 4000, "jitter_percent": 0, "stall_percent": 0`
+  scenarios.write_file(name, "\{{members}, \"timing\": \{\"write_us\": {write_us}, {timing}}}")
+}
+
+fn write_approved(name: Str, members: Str, quickest_us: Int) {
+  scenarios.write_file(name, "\{{members}, \"quickest_us\": {quickest_us}}")
+}
+
+const usual_hybrid = `"mapping": "hybrid", "block_kib": 4096, "open_blocks": 4`
+
+test "a card with the approved layout differs if it's over twice as slow or as quick"
+    with scenarios {
+  with_tool(() => {
+    (write_us, exit_code, headline, change) = each(
+      (199, 1, "DIFFERENT", "was 0.400 ms, now 0.199 ms"),
+      (200, 0, "SAME", "same"),
+      (800, 0, "SAME", "same"),
+      (801, 1, "DIFFERENT", "was 0.400 ms, now 0.801 ms"),
+    )
+
+    write_approved("gold", usual_hybrid, 400)
+    write_quiet_card("card", usual_hybrid, write_us)
+    result = run_command("card --approved gold")
+    expect result.exit_code == exit_code
+    expect result.stdout.contains("""
+      Compared with gold: {headline}
+        mapping style     same
+        block size        same
+        open-block limit  same
+        quickest write    {change}
+
+      Evidence
+      """)
+  })
+}
+
+test "a card that got no writes has no speed to compare" with scenarios {
+  with_tool(() => {
+    write_approved("gold", usual_hybrid, 400)
+    result = run_command("hybrid --approved gold --budget 0")
+    expect result.exit_code == 3
+    expect result.stdout.contains("""
+      Compared with gold: UNDECIDED
+        mapping style     can't tell whether it's hybrid
+        block size        can't tell whether it's 4 MiB
+        open-block limit  can't tell whether it's 4
+        quickest write    can't tell whether it's 0.400 ms
+
+      Evidence
+      """)
+  })
+}
+
+test "an approved file's timing isn't compared" with scenarios {
+  with_tool(() => {
+    write_quiet_card("quick", usual_hybrid, 10)
+    result = run_command("hybrid --approved quick")
+    expect result.exit_code == 0 and not result.stdout.contains("quickest")
+  })
+}
+
 const small_hybrid = `"mapping": "hybrid", "block_kib": 128, "open_blocks": 4`
 
 // With these seeds, all 28 of the calibration's writes stall.
@@ -219,7 +283,7 @@ test "a card that wasn't restored is reported" {
 
   outcome.damaged_pages = [7, 9]
   expect status_of(outcome, none) == :damaged
-  expect status_of(outcome, layout.layouts[each(0, 1)]).exit_code == 4
+  expect status_of(outcome, Standard { layout: layout.layouts[each(0, 1)] }).exit_code == 4
   expect report.summary("a", outcome, 3000).ends_with("NOT RESTORED in these pages: 7, 9\n")
 }
 
@@ -249,7 +313,7 @@ test "if no candidate fits, the card is undecided, and the report says why" {
   var outcome = probe_never_slow()
   fast = Measurement { write: Write { page: 0, pattern: :next_page }, time: 400 }
   for _ in 0..1024 { outcome.seen.add(fast) }
-  expect status_of(outcome, each(none, some(layout.layouts[0]))) == :undecided
+  expect status_of(outcome, each(none, some(Standard { layout: layout.layouts[0] }))) == :undecided
   expect report.summary("a", outcome, 3000).count("unknown (no candidate fits)") == 3
   expect report.evidence_section(outcome.seen)
     .ends_with("Every candidate needed some write to be slow that was fast.\n")
@@ -265,7 +329,11 @@ test "whatever the times, the report agrees with the exit code" (times: Times, b
   expect is_unknown == (status_of(outcome, none) is :undecided)
   expect report.evidence_section(outcome.seen).starts_with("Evidence")
 
-  approved = sim.one_of(fitting.first_items(1) + layout.layouts[..1])
+  approved = Standard {
+    layout: sim.one_of(fitting.first_items(1) + layout.layouts[..1]),
+    quickest: sim.one_of([none, some(1), some(1 + Int(times[0]))]),
+  }
+
   headline = match status_of(outcome, approved) {
     :settled => "SAME"
     :undecided => "UNDECIDED"
@@ -273,7 +341,8 @@ test "whatever the times, the report agrees with the exit code" (times: Times, b
     :damaged => panic("the card always reads the same")
   }
 
-  expect report.differences("b", approved, fitting).starts_with("Compared with b: {headline}\n")
+  expect report.differences("b", approved, Measured(outcome.seen))
+    .starts_with("Compared with b: {headline}\n")
 }
 
 test "the table and the listing call a write slow from just over the limit" {

@@ -1,5 +1,6 @@
 import random { Rng }
 import sim
+import ./approval
 import ./card { Micros }
 import ./layout { Layout, Mapping, OpenLimit }
 import ./sim/simulated { JitterPercent, SimulatedCard, StallPercent, Timing }
@@ -100,6 +101,19 @@ test "a smaller budget makes the first writes of the same run" (
   whole = probe_simulated(hidden, timing, seed, ample).seen.measurements
   budget = planner.opening_writes + Sim.below(whole.size - planner.opening_writes + 1)
   expect probe_simulated(hidden, timing, seed, budget).seen.measurements == whole[..budget]
+}
+
+// The opening alone is the least that a speed can be measured from.
+test "noise doesn't make a card differ in speed from one that's built alike" (
+  at: LayoutIndex,
+  timing: Timing,
+  seeds: (Int, Int),
+) {
+  set_time_limit(120s)
+  short = probe_simulated(layout.layouts[at], timing, seeds.0, planner.opening_writes)
+  long = probe_simulated(layout.layouts[at], timing, seeds.1, 200)
+  approved = long.seen.quickest() else panic("the card was written to")
+  expect approval.compare_speed(short.seen.quickest(), approved) == :same
 }
 
 test "the worst noise only costs more writes" {

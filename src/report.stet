@@ -1,10 +1,10 @@
 // Words what a probe found, and the evidence for it.
 import printf
 import unicode { Align }
-import ./card { Micros }
+import ./approval { Measured, Standard }
 import ./evidence { Evidence }
-import ./findings { Property }
-import ./layout { Layout }
+import ./findings { Comparison, Property }
+import ./layout
 import ./patterns { Pattern }
 import ./planner
 import ./probe { Outcome }
@@ -14,7 +14,7 @@ fn section(title: Str, body: Str) -> Text {
   "{printf.replace_control_chars(title)}\n" + body.lines().map(line => "  {line}\n").join("")
 }
 
-fn milliseconds(time: Micros) -> Text { "{time / 1000}.{(time % 1000).zero_pad(3)} ms" }
+fn milliseconds(time: Int) -> Text { "{time / 1000}.{(time % 1000).zero_pad(3)} ms" }
 
 pub fn summary(name: Str, outcome: Outcome, budget: Size) -> Text {
   fitting = outcome.seen.fitting_layouts()
@@ -39,19 +39,35 @@ fn contents(outcome: Outcome) -> Text {
   "NOT RESTORED in these pages: {damaged.map(page => "{page}").join(", ")}"
 }
 
-pub fn differences(approved_name: Str, approved: Layout, fitting: [Layout]) -> Text {
+fn quickest_text(measured: Measured) -> Text {
+  milliseconds(measured.quickest else return "unknown")
+}
+
+fn change(comparison: Comparison, expected: Str, found: Str) -> Text {
+  match comparison {
+    :same => "same"
+    :undecided => "can't tell whether it's {expected}"
+    :different => "was {expected}, now {found}"
+  }
+}
+
+pub fn differences(approved_name: Str, standard: Standard, measured: Measured) -> Text {
   var rows = List<List<Text>>()
   for property in Property.all {
-    expected = property.value_in(approved).text()
-    found = property.describe(property.finding(fitting))
-    rows.push(row(property.title, match property.compare(fitting, approved) {
-      :same => "same"
-      :undecided => "can't tell whether it's {expected}"
-      :different => "was {expected}, now {found}"
-    }))
+    comparison = property.compare(measured.fitting, standard.layout)
+    expected = property.value_in(standard.layout).text()
+    found = property.describe(property.finding(measured.fitting))
+    rows.push(row(property.title, change(comparison, expected, found)))
   }
 
-  headline = match findings.verdict(fitting, approved) {
+  if standard.quickest is some(approved) {
+    comparison = approval.compare_speed(measured.quickest, approved)
+    rows.push(
+      row("quickest write", change(comparison, milliseconds(approved), quickest_text(measured)))
+    )
+  }
+
+  headline = match measured.compare(standard) {
     :same => "SAME"
     :undecided => "UNDECIDED"
     :different => "DIFFERENT"

@@ -1,0 +1,59 @@
+// Whether a card is what an approved file asks for.
+import ./card { Micros }
+import ./evidence { Evidence }
+import ./findings { Comparison }
+import ./layout { Layout }
+
+pub type Quickest = Int where it >= 1
+
+// What one approved file asks for. Without a quickest write, any speed will do.
+pub data Standard { layout: Layout, quickest: Quickest? = none }
+
+// What a probe found. A card that got no writes has no quickest one.
+pub data Measured { fitting: List<Layout>, quickest: Micros? }
+
+pub fn Measured.new(seen: Evidence) -> Measured {
+  Measured { fitting: seen.fitting_layouts(), quickest: seen.quickest() }
+}
+
+// Jitter can double a write, so a smaller gap than this could be noise.
+pub fn are_far_apart(one: Int, other: Int) -> Bool {
+  proved require one >= 0 and other >= 0
+  claim never panics
+  claim result == either_is_over_twice(one, other)
+
+  (one - other).abs() > min(one, other)  // Doubling a time from a file could overflow.
+}
+
+pub spec fn either_is_over_twice(one: Int, other: Int) -> Bool {
+  one > 2 * other or other > 2 * one
+}
+
+pub fn compare_speed(quickest: Micros?, approved: Quickest) -> Comparison {
+  time = quickest else return :undecided
+  if are_far_apart(time, approved) { :different } else { :same }
+}
+
+// The standard's layout is the only one that fits, and any speed that it asks for was measured.
+pub spec fn Measured.meets(self, standard: Standard) -> Bool {
+  if @fitting.size == 0 or any suspect in @fitting { suspect != standard.layout } { return false }
+  approved = standard.quickest else return true
+  @quickest is some(time) and not either_is_over_twice(time, approved)
+}
+
+// Something that the standard asks for has been ruled out.
+pub spec fn Measured.differs_from(self, standard: Standard) -> Bool {
+  findings.differs(@fitting, standard.layout)
+    or (@quickest is some(time)
+      and standard.quickest is some(approved)
+      and either_is_over_twice(time, approved))
+}
+
+pub fn Measured.compare(self, standard: Standard) -> Comparison {
+  claim (result is :same) == @meets(standard)
+  claim (result is :different) == @differs_from(standard)
+
+  in_layout = findings.verdict(@fitting, standard.layout)
+  in_speed = compare_speed(@quickest, standard.quickest else return in_layout)
+  if Int(in_speed) > Int(in_layout) { in_speed } else { in_layout }
+}
