@@ -1,19 +1,29 @@
-// Whether a card is what an approved file asks for.
+// Whether a card is what one of the approved files asks for.
 import ./card { Micros }
-import ./evidence { Evidence }
 import ./findings { Comparison }
 import ./layout { Layout }
+import ./probe { Outcome }
 
 pub type Quickest = Int where it >= 1
 
 // What one approved file asks for. Without a quickest write, any speed will do.
 pub data Standard { layout: Layout, quickest: Quickest? = none }
 
-// What a probe found. A card that got no writes has no quickest one.
-pub data Measured { fitting: List<Layout>, quickest: Micros? }
+pub data Approved { name: Text, standard: Standard }
 
-pub fn Measured.new(seen: Evidence) -> Measured {
-  Measured { fitting: seen.fitting_layouts(), quickest: seen.quickest() }
+// What a probe found. A card that got no writes has no quickest one.
+pub data Measured { fitting: List<Layout>, quickest: Micros?, is_damaged: Bool = false }
+
+pub fn Measured.new(outcome: Outcome) -> Measured {
+  claim result.fitting == outcome.seen.fitting_layouts()
+  claim result.quickest == outcome.seen.quickest()
+  claim result.is_damaged == (outcome.damaged_pages.size > 0)
+
+  Measured {
+    fitting: outcome.seen.fitting_layouts(),
+    quickest: outcome.seen.quickest(),
+    is_damaged: not outcome.damaged_pages.is_empty(),
+  }
 }
 
 // Jitter can double a write, so a smaller gap than this could be noise.
@@ -56,4 +66,34 @@ pub fn Measured.compare(self, standard: Standard) -> Comparison {
   in_layout = findings.verdict(@fitting, standard.layout)
   in_speed = compare_speed(@quickest, standard.quickest else return in_layout)
   if Int(in_speed) > Int(in_layout) { in_speed } else { in_layout }
+}
+
+pub type Verdict = same(approved_name: Text) | different | undecided | damaged
+
+pub fn Measured.verdict(self, approved: [Approved]) -> Verdict {
+  claim (result is :damaged) == @is_damaged
+
+  // One file has to be met in full, and the first such file is named.
+  claim if not @is_damaged {
+    (result is :same(_)) == any file in approved { @meets(file.standard) }
+  }
+
+  claim if result is :same(name) {
+    any at, file in approved {
+      file.name == name
+        and @meets(file.standard)
+        and every earlier in approved[..at] { not @meets(earlier.standard) }
+    }
+  }
+
+  claim if not @is_damaged {
+    (result is :different) == every file in approved { @differs_from(file.standard) }
+  }
+
+  if @is_damaged { return :damaged }
+  if approved.first_where(file => @compare(file.standard) is :same) is some(file) {
+    return :same(file.name)
+  }
+
+  if approved.all(file => @compare(file.standard) is :different) { :different } else { :undecided }
 }

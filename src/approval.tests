@@ -18,3 +18,37 @@ test "the worse of layout and speed decides a comparison" {
   expect Measured { fitting: [one, other], quickest: 801 }.compare(standard) == :different
   expect Measured { fitting: [one], quickest: 801 }.compare(Standard { layout: one }) == :same
 }
+
+const quick_one = Approved { name: "quick one", standard: Standard { layout: one, quickest: 400 } }
+const any_one = Approved { name: "any one", standard: Standard { layout: one } }
+
+const slow_other = Approved {
+  name: "slow other",
+  standard: Standard { layout: other, quickest: 900 },
+}
+
+test "a card is the same as the first file that it matches" {
+  measured = Measured { fitting: [one], quickest: 400 }
+  expect measured.verdict([slow_other, quick_one, any_one]) == :same("quick one")
+  expect measured.verdict([any_one, quick_one, slow_other]) == :same("any one")
+}
+
+test "one file's layout and another's speed don't make a match" {
+  expect Measured { fitting: [one], quickest: 900 }.verdict([quick_one, slow_other]) == :different
+}
+
+test "a card is undecided while any one file could still match" {
+  measured = Measured { fitting: [one, other], quickest: 400 }
+  expect measured.verdict([slow_other]) == :different
+  expect measured.verdict(each([slow_other, quick_one], [quick_one, slow_other])) == :undecided
+}
+
+test "a card doesn't pass just because each layout that fits is approved" {
+  any_other = Approved { name: "any other", standard: Standard { layout: other } }
+  expect Measured { fitting: [one, other], quickest: 400 }.verdict([any_one, any_other])
+    == :undecided
+}
+
+test "a damaged card matches nothing" {
+  expect Measured { fitting: [one], quickest: 400, is_damaged: true }.verdict([any_one]) == :damaged
+}

@@ -1,8 +1,8 @@
-// flashprobe CARD... [--approved CARD] [--budget WRITES] [--verbose]
+// flashprobe CARD... [--approved CARD]... [--budget WRITES] [--verbose]
 import cli
 import io
 import system
-import ./approval { Measured, Standard }
+import ./approval { Approved, Measured }
 import ./card { Card }
 import ./card_file { Description }
 import ./findings
@@ -13,10 +13,10 @@ import ./sim/simulated { SimulatedCard }
 // Finds the block size, open-block limit and mapping style of simulated memory cards, from how long
 // their writes take.
 data Options {
-  cards: CardFiles,     // JSON files that describe the cards to simulate
-  approved: cli.File?,  // the card whose layout they should have
-  budget: Size = 3000,  // the most page writes that each card may get
-  verbose: Bool,        // also list every write and its time
+  cards: CardFiles,          // JSON files that describe the cards to simulate
+  approved: List<cli.File>,  // a card or a baseline that they may match
+  budget: Size = 3000,       // the most page writes that each card may get
+  verbose: Bool,             // also list every write and its time
 }
 
 type CardFiles = List<cli.File> where it.size > 0
@@ -47,47 +47,45 @@ fn load<T: Owned>(file: cli.File, parse: fn([u8]) -> T fails card_file.Invalid) 
 
 fn load_card(file: cli.File) -> Description { load(file, source => card_file.parse(source)) }
 
-fn load_approved(file: cli.File) -> Standard {
-  load(file, source => card_file.parse_approved(source))
+fn load_approved(file: cli.File) -> Approved {
+  Approved { name: file.text(), standard: load(file, source => card_file.parse_approved(source)) }
 }
 
-fn status_of(outcome: Outcome, approved: Standard?) -> Status {
+fn status_of(measured: Measured, approved: [Approved]) -> Status {
   // Damage is reported whatever was found.
-  claim (result is :damaged) == (outcome.damaged_pages.size > 0)
+  claim (result is :damaged) == measured.is_damaged
 
-  // A sound card is settled exactly when one layout fits, and it meets any approved file.
+  // A sound card is settled exactly when one layout fits, and it meets an approved file if there
+  // are any.
   claim if result is not :damaged {
-    fits = outcome.seen.fitting_layouts()
-    (result is :settled) == match approved {
-      some(standard) => Measured(outcome.seen).meets(standard)
-      none => fits.size > 0 and every suspect in fits { suspect == fits[0] }
-    }
+    fits = measured.fitting
+    (result is :settled)
+      == (fits.size > 0
+        and (every suspect in fits { suspect == fits[0] })
+        and (approved.size == 0 or any file in approved { measured.meets(file.standard) }))
   }
 
   claim if result is not :damaged {
     (result is :different)
-      == (approved is some(standard) and Measured(outcome.seen).differs_from(standard))
+      == (approved.size > 0 and every file in approved { measured.differs_from(file.standard) })
   }
 
-  if not outcome.damaged_pages.is_empty() { return :damaged }
-  measured = Measured(outcome.seen)
-  if approved is some(standard) {
-    return match measured.compare(standard) {
-      :same => :settled
-      :undecided => :undecided
-      :different => :different
-    }
+  if approved.is_empty() {
+    if measured.is_damaged { return :damaged }
+    return if findings.is_all_found(measured.fitting) { :settled } else { :undecided }
   }
 
-  if findings.is_all_found(measured.fitting) { :settled } else { :undecided }
+  match measured.verdict(approved) {
+    :same(_) => :settled
+    :undecided => :undecided
+    :different => :different
+    :damaged => :damaged
+  }
 }
 
-fn report_on(name: Str, outcome: Outcome, approved: Standard?, options: Options) -> Text {
+fn report_on(name: Str, outcome: Outcome, approved: [Approved], options: Options) -> Text {
   var sections: List<Text> = [report.summary(name, outcome, options.budget)]
-  if options.approved is some(file) and approved is some(standard) {
-    sections.push(report.differences(file.text(), standard, Measured(outcome.seen)))
-  }
-
+  sections.append(report.comparisons(Measured(outcome), approved))
   sections.push(report.evidence_section(outcome.seen))
   if options.verbose { sections.push(report.every_write(outcome.seen)) }
   sections.join("\n")
@@ -98,19 +96,16 @@ claim never uses Card except [probe.probe]
 fn run(options: Options) -> Status {
   claim before probe.probe(budget) { budget == options.budget }
 
-  // Each card is probed once, and judged against the approved card's file if there is one.
+  // Each card is probed once, and judged against every approved file.
   claim if succeeds { probe.probe.calls.size == options.cards.size }
   claim if succeeds { status_of.calls.size == options.cards.size }
-  claim before status_of(outcome, _) {
-    last probe.probe returned probed and identical(probed, outcome)
+  claim before status_of(measured, _) {
+    last probe.probe returned probed and measured == Measured(probed)
   }
 
   claim before status_of(_, approved) {
-    match options.approved {
-      some(named) => any load_approved(file) returned loaded {
-        identical(file, named) and approved == loaded
-      }
-      none => approved is none
+    approved.size == options.approved.size and every at, named in options.approved {
+      any load_approved(file) returned loaded { identical(file, named) and approved[at] == loaded }
     }
   }
 
@@ -135,7 +130,7 @@ fn run(options: Options) -> Status {
       fail Trouble { message: "the report is incomplete: {e.text()}" }
     }
 
-    status = status_of(outcome, approved)
+    status = status_of(Measured(outcome), approved)
     if Int(status) > Int(worst) { worst = status }
   }
 

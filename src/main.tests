@@ -1,6 +1,7 @@
 // These tests run the real main on a simulated machine.
 import sim
 import server/scenarios { CommandResult, run_command, start_command }
+import ./approval { Standard }
 import ./card { Micros, Page }
 import ./evidence { Evidence, Measurement }
 import ./layout { Layout }
@@ -99,6 +100,7 @@ test "a card that's like the approved one passes" with scenarios {
   with_tool(() => {
     result = run_command("hybrid --approved hybrid")
     expect result.exit_code == 0 and result.stdout.contains("Compared with hybrid: SAME\n")
+    expect not result.stdout.contains("Overall")
   })
 }
 
@@ -190,6 +192,50 @@ test "an approved file's timing isn't compared" with scenarios {
   })
 }
 
+test "a card that has one file's layout and another's speed is different" with scenarios {
+  with_tool(() => {
+    write_quiet_card("card.json", usual_hybrid, 900)
+    write_approved("one.json", usual_hybrid, 400)
+    write_approved("two.json", `"mapping": "hybrid", "block_kib": 4096, "open_blocks": 2`, 900)
+    result = run_command("card.json --approved one.json --approved two.json")
+    expect result.exit_code == 1
+    expect result.stdout.contains("""
+        contents          as they were (84 pages read back)
+
+      Compared with one.json: DIFFERENT
+        mapping style     same
+        block size        same
+        open-block limit  same
+        quickest write    was 0.400 ms, now 0.900 ms
+
+      Compared with two.json: DIFFERENT
+        mapping style     same
+        block size        same
+        open-block limit  was 2, now 4
+        quickest write    same
+
+      Overall: DIFFERENT
+
+      Evidence (slow is over 1.800 ms)
+      """)
+  })
+}
+
+test "every approved file counts, and the first match is named" with scenarios {
+  with_tool(() => {
+    write_approved("gold", usual_hybrid, 400)
+    (options, exit_code, verdict) = each(
+      ("-a hybrid -a page", 0, "SAME as hybrid"),
+      ("-a page -a gold -a hybrid", 0, "SAME as gold"),
+      ("-a hybrid -a page -b 80", 3, "UNDECIDED"),
+    )
+
+    result = run_command("hybrid {options}")
+    expect result.exit_code == exit_code and result.stdout.contains("\n\nOverall: {verdict}\n\n")
+    expect run_command("hybrid -a odd -a hybrid").exit_code == 2
+  })
+}
+
 const small_hybrid = `"mapping": "hybrid", "block_kib": 128, "open_blocks": 4`
 
 // With these seeds, all 28 of the calibration's writes stall.
@@ -277,13 +323,24 @@ test "a report that can't be written isn't a success" with scenarios {
   })
 }
 
+fn approving(hidden: Layout) -> Approved {
+  Approved { name: "gold", standard: Standard { layout: hidden } }
+}
+
+test "a damaged card's report doesn't leave SAME as its verdict" {
+  damaged = Measured { fitting: [layout.layouts[0]], quickest: 400, is_damaged: true }
+  approved = List.filled(each(1, 2), approving(layout.layouts[0]))
+  expect report.comparisons(damaged, approved)[approved.size..] == ["Overall: DAMAGED\n"]
+  expect report.comparisons(damaged, []).is_empty()
+}
+
 test "a card that wasn't restored is reported" {
   var outcome = with Card = SimulatedCard(layout.layouts[0], Timing {}, 1) { probe.probe(3000) }
-  expect status_of(outcome, none) == :settled
+  expect status_of(Measured(outcome), []) == :settled
 
   outcome.damaged_pages = [7, 9]
-  expect status_of(outcome, none) == :damaged
-  expect status_of(outcome, Standard { layout: layout.layouts[each(0, 1)] }).exit_code == 4
+  expect status_of(Measured(outcome), []) == :damaged
+  expect status_of(Measured(outcome), [approving(layout.layouts[each(0, 1)])]).exit_code == 4
   expect report.summary("a", outcome, 3000).ends_with("NOT RESTORED in these pages: 7, 9\n")
 }
 
@@ -313,7 +370,8 @@ test "if no candidate fits, the card is undecided, and the report says why" {
   var outcome = probe_never_slow()
   fast = Measurement { write: Write { page: 0, pattern: :next_page }, time: 400 }
   for _ in 0..1024 { outcome.seen.add(fast) }
-  expect status_of(outcome, each(none, some(Standard { layout: layout.layouts[0] }))) == :undecided
+  expect status_of(Measured(outcome), []) == :undecided
+  expect status_of(Measured(outcome), [approving(layout.layouts[0])]) == :undecided
   expect report.summary("a", outcome, 3000).count("unknown (no candidate fits)") == 3
   expect report.evidence_section(outcome.seen)
     .ends_with("Every candidate needed some write to be slow that was fast.\n")
@@ -326,7 +384,7 @@ test "whatever the times, the report agrees with the exit code" (times: Times, b
   outcome = with Card = ScriptedCard { times } { probe.probe(4 * Int(budget)) }
   fitting = outcome.seen.fitting_layouts()
   is_unknown = report.summary("a", outcome, outcome.writes).contains("unknown")
-  expect is_unknown == (status_of(outcome, none) is :undecided)
+  expect is_unknown == (status_of(Measured(outcome), []) is :undecided)
   expect report.evidence_section(outcome.seen).starts_with("Evidence")
 
   approved = Standard {
@@ -334,14 +392,14 @@ test "whatever the times, the report agrees with the exit code" (times: Times, b
     quickest: sim.one_of([none, some(1), some(1 + Int(times[0]))]),
   }
 
-  headline = match status_of(outcome, approved) {
+  headline = match status_of(Measured(outcome), [Approved { name: "b", standard: approved }]) {
     :settled => "SAME"
     :undecided => "UNDECIDED"
     :different => "DIFFERENT"
     :damaged => panic("the card always reads the same")
   }
 
-  expect report.differences("b", approved, Measured(outcome.seen))
+  expect report.differences("b", approved, Measured(outcome))
     .starts_with("Compared with b: {headline}\n")
 }
 

@@ -1,7 +1,7 @@
 // Words what a probe found, and the evidence for it.
 import printf
 import unicode { Align }
-import ./approval { Measured, Standard }
+import ./approval { Approved, Measured, Standard, Verdict }
 import ./evidence { Evidence }
 import ./findings { Comparison, Property }
 import ./layout
@@ -49,6 +49,29 @@ fn change(comparison: Comparison, expected: Str, found: Str) -> Text {
     :undecided => "can't tell whether it's {expected}"
     :different => "was {expected}, now {found}"
   }
+}
+
+pub fn comparisons(measured: Measured, approved: [Approved]) -> List<Text> {
+  var sections = approved.map(file => differences(file.name, file.standard, measured))
+
+  // A lone comparison's headline is the card's verdict, unless the card is damaged.
+  if approved.size >= 2 or (approved.size == 1 and measured.is_damaged) {
+    sections.push(overall(measured.verdict(approved)))
+  }
+
+  sections
+}
+
+table verdict_word(verdict: Verdict) -> Str {
+  :same(_)   => "SAME"
+  :different => "DIFFERENT"
+  :undecided => "UNDECIDED"
+  :damaged   => "DAMAGED"
+}
+
+fn overall(verdict: Verdict) -> Text {
+  matched = if verdict is :same(name) { " as {name}" } else { "" }
+  section("Overall: {verdict_word(verdict)}{matched}", "")
 }
 
 pub fn differences(approved_name: Str, standard: Standard, measured: Measured) -> Text {
