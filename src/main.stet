@@ -1,4 +1,4 @@
-// flashprobe CARD... [--approved CARD]... [--budget WRITES] [--verbose]
+// flashprobe CARD... [--approved CARD]... [--budget WRITES] [--verbose | --lot]
 import cli
 import io
 import system
@@ -17,7 +17,10 @@ data Options {
   approved: List<cli.File>,  // a card or a baseline that they may match
   budget: Size = 3000,       // the most page writes that each card may get
   verbose: Bool,             // also list every write and its time
+  lot: Bool,                 // print one table of verdicts in place of the reports
 }
+  where not lot or approved.size > 0, "--lot needs --approved",
+    not (lot and verbose), "--lot can't be used with --verbose"
 
 type CardFiles = List<cli.File> where it.size > 0
 
@@ -91,6 +94,12 @@ fn report_on(name: Str, outcome: Outcome, approved: [Approved], options: Options
   sections.join("\n")
 }
 
+fn print(text: Str) {
+  io.write_stdout(text) catch e {
+    fail Trouble { message: "the report is incomplete: {e.text()}" }
+  }
+}
+
 claim never uses Card except [probe.probe]
 
 fn run(options: Options) -> Status {
@@ -119,21 +128,25 @@ fn run(options: Options) -> Status {
   descriptions = options.cards.map(file => load_card(file))
   approved = options.approved.map(file => load_approved(file))
 
-  var worst = Status.settled
+  var worst = Status.settled, lot = List<report.LotRow>()
   for at, description in descriptions {
     outcome = with Card = SimulatedCard(description.hidden, description.timing, description.seed) {
       probe.probe(options.budget)
     }
 
-    gap = if at == 0 { "" } else { "\n" }
-    io.write_stdout(gap + report_on(options.cards[at].text(), outcome, approved, options)) catch e {
-      fail Trouble { message: "the report is incomplete: {e.text()}" }
+    name = options.cards[at].text()
+    if options.lot {
+      lot.push(report.lot_row(name, outcome, approved))
+    } else {
+      gap = if at == 0 { "" } else { "\n" }
+      print(gap + report_on(name, outcome, approved, options))
     }
 
     status = status_of(Measured(outcome), approved)
     if Int(status) > Int(worst) { worst = status }
   }
 
+  if options.lot { print(report.lot_table(lot)) }
   worst
 }
 

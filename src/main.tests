@@ -236,6 +236,104 @@ test "every approved file counts, and the first match is named" with scenarios {
   })
 }
 
+fn write_delivery() {
+  for (name, write_us) in [("a", 800), ("b", 801), ("c", 200), ("d", 199)] {
+    write_quiet_card("{name}.json", usual_hybrid, write_us)
+  }
+
+  write_quiet_card("e.json", `"mapping": "page", "block_kib": 256`, 400)
+}
+
+const delivery_command = "a.json b.json c.json d.json e.json --approved gold.json --lot"
+
+const delivery_table = """
+  card    verdict    matches    mapping  block    open      quickest  writes
+  a.json  SAME       gold.json  hybrid   4 MiB    4         0.800 ms  104
+  b.json  DIFFERENT  -          hybrid   4 MiB    4         0.801 ms  104
+  c.json  SAME       gold.json  hybrid   4 MiB    4         0.200 ms  104
+  d.json  DIFFERENT  -          hybrid   4 MiB    4         0.199 ms  104
+  e.json  DIFFERENT  -          page     256 KiB  no limit  0.400 ms  166
+  Lot of 5: 2 same, 3 different, 0 undecided, 0 damaged
+
+  """
+
+test "a lot is one table and a tally" with scenarios {
+  with_tool(() => {
+    write_delivery()
+    write_approved("gold.json", usual_hybrid, 400)
+    expect run_command(delivery_command) == CommandResult { exit_code: 1, stdout: delivery_table }
+  })
+}
+
+test "each card in a lot names its first match" with scenarios {
+  with_tool(() => {
+    (block, page) = (
+      `"mapping": "block", "block_kib": 1024, "open_blocks": 2`,
+      `"mapping": "page", "block_kib": 8192`,
+    )
+    write_quiet_card("x.json", usual_hybrid, 400)
+    write_quiet_card("y.json", block, 1000)
+    write_quiet_card("z.json", page, 400)
+    write_approved("one.json", usual_hybrid, 400)
+    write_quiet_card("two.json", block, 100)
+    write_approved("three.json", page, 400)
+    scenarios.write_file("four.json", "\{{usual_hybrid}}")
+
+    approved = "-a one.json -a two.json -a three.json -a four.json"
+    expect run_command("x.json y.json z.json {approved} --budget 200 --lot") == CommandResult {
+      exit_code: 3,
+      stdout: """
+        card    verdict    matches   mapping  block    open      quickest  writes
+        x.json  SAME       one.json  hybrid   4 MiB    4         0.400 ms  104
+        y.json  SAME       two.json  block    1 MiB    2         1.000 ms  104
+        z.json  UNDECIDED  -         page     unknown  no limit  0.400 ms  200
+        Lot of 3: 2 same, 0 different, 1 undecided, 0 damaged
+
+        """,
+    }
+  })
+}
+
+test "a card that got no writes is unknown throughout its row" with scenarios {
+  with_tool(() => {
+    expect run_command("hybrid -a hybrid -b 0 --lot").stdout.lines()[1]
+      == "hybrid  UNDECIDED  -        unknown  unknown  unknown  unknown   0"
+  })
+}
+
+test "the table, the report and the exit code give a card the same verdict" with scenarios {
+  set_time_limit(120s)
+  with_tool(() => {
+    write_approved("gold", usual_hybrid, 400)
+    write_approved("slow", usual_hybrid, 2000)
+    approved = each("-a gold", "-a slow", "-a slow -a page", "-a block -a gold -a hybrid")
+    command = "{each("hybrid", "page")} {approved} -b {each(0, 80, 3000)}"
+    (reported, tabled) = (run_command(command), run_command("{command} --lot"))
+    cells = tabled.stdout.lines()[1].words().list()
+    expect tabled.exit_code == reported.exit_code
+    expect [("SAME", 0), ("DIFFERENT", 1), ("UNDECIDED", 3)].has((cells[1], tabled.exit_code))
+
+    if approved.count("-a") == 1 {
+      expect reported.stdout.contains("Compared with {approved[3..]}: {cells[1]}\n")
+    } else {
+      matched = if cells[2] == "-" { "" } else { " as {cells[2]}" }
+      expect reported.stdout.contains("Overall: {cells[1]}{matched}\n")
+    }
+  })
+}
+
+test "options that don't go together are refused" with scenarios {
+  with_tool(() => {
+    (options, reason) = each(
+      ("--lot", "--lot needs --approved"),
+      ("--lot -a hybrid -v", "--lot can't be used with --verbose"),
+    )
+
+    result = run_command("hybrid {options}")
+    expect result.exit_code == 2 and result.stdout == "" and result.stderr.contains(reason)
+  })
+}
+
 const small_hybrid = `"mapping": "hybrid", "block_kib": 128, "open_blocks": 4`
 
 // With these seeds, all 28 of the calibration's writes stall.
@@ -317,7 +415,7 @@ test "a bad file or option stops the run before any card is probed" with scenari
 
 test "a report that can't be written isn't a success" with scenarios {
   with_tool(() => {
-    process = start_command("hybrid")
+    process = start_command(each("hybrid", "hybrid -a hybrid --lot"))
     process.close_output()
     expect process.wait_for_exit(1m) == 2
   })
@@ -342,6 +440,10 @@ test "a card that wasn't restored is reported" {
   expect status_of(Measured(outcome), []) == :damaged
   expect status_of(Measured(outcome), [approving(layout.layouts[each(0, 1)])]).exit_code == 4
   expect report.summary("a", outcome, 3000).ends_with("NOT RESTORED in these pages: 7, 9\n")
+
+  table = report.lot_table([report.lot_row("a", outcome, [approving(layout.layouts[0])])]).lines()
+  expect table[1].starts_with("a     DAMAGED  -        block    128 KiB  1 ")
+  expect table[2] == "Lot of 1: 0 same, 0 different, 0 undecided, 1 damaged"
 }
 
 // Takes these times in turn, whatever is written, so it needn't be like any candidate.

@@ -99,6 +99,41 @@ pub fn differences(approved_name: Str, standard: Standard, measured: Measured) -
   section("Compared with {approved_name}: {headline}", unicode.format_table(rows, []))
 }
 
+pub data LotRow { name: Text, verdict: Verdict, measurements: List<Text> }
+
+pub fn lot_row(name: Str, outcome: Outcome, approved: [Approved]) -> LotRow {
+  claim result.verdict == Measured(outcome).verdict(approved)
+
+  measured = Measured(outcome)
+  var measurements = Property.all.map(property => match property.finding(measured.fitting) {
+    :found(value) => value.text()
+    :unknown(_) => "unknown"
+  })
+
+  measurements.push(quickest_text(measured))
+  measurements.push("{outcome.writes}")
+  LotRow { name, verdict: measured.verdict(approved), measurements }
+}
+
+pub fn lot_table(lot: [LotRow]) -> Text {
+  var rows: List<List<Text>> = [
+    ["card", "verdict", "matches", "mapping", "block", "open", "quickest", "writes"],
+  ]
+
+  for it in lot {
+    matched: Text = if it.verdict is :same(name) { name } else { "-" }
+    start: List<Text> = [it.name, verdict_word(it.verdict), matched]
+    rows.push(start + it.measurements)
+  }
+
+  same = lot.count(it => it.verdict is :same(_))
+  different = lot.count(it => it.verdict is :different)
+  undecided = lot.count(it => it.verdict is :undecided)
+  damaged = lot.count(it => it.verdict is :damaged)
+  tally = "{same} same, {different} different, {undecided} undecided, {damaged} damaged"
+  unicode.format_table(rows, []) + "Lot of {lot.size}: {tally}\n"
+}
+
 pub fn evidence_section(seen: Evidence) -> Text {
   fast_limit = seen.fast_limit else return section(
     "Evidence",
