@@ -12,6 +12,10 @@ pub type Value = style(Mapping) | size(BlockPages) | limit(OpenLimit) | unlimite
 // An unknown property has several values that fit, or none at all.
 pub type Finding = found(Value) | unknown(List<Value>)
 
+pub fn Finding.value(self) -> Value? {
+  if self is :found(value) { value } else { none }
+}
+
 pub fn Property.value_in(self, suspect: Layout) -> Value {
   match self {
     :mapping => :style(suspect.mapping)

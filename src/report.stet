@@ -105,9 +105,8 @@ pub fn lot_row(name: Str, outcome: Outcome, approved: [Approved]) -> LotRow {
   claim result.verdict == Measured(outcome).verdict(approved)
 
   measured = Measured(outcome)
-  var measurements = Property.all.map(property => match property.finding(measured.fitting) {
-    :found(value) => value.text()
-    :unknown(_) => "unknown"
+  var measurements = Property.all.map(property => {
+    property.finding(measured.fitting).value()?.text() else "unknown"
   })
 
   measurements.push(quickest_text(measured))
