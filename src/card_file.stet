@@ -1,4 +1,4 @@
-// Reads the JSON file that describes a card.
+// Reads the JSON file that describes a card, and writes a baseline in the same form.
 import json { Json }
 import ./approval { Quickest, Standard }
 import ./card
@@ -20,6 +20,16 @@ data CardFile {
 
 CardFile is Json
 
+// A baseline has no seed or timing, since neither was measured.
+data BaselineFile {
+  mapping: Mapping,
+  block_kib: Int,
+  open_blocks: OpenLimit?,
+  quickest_us: Quickest?,
+}
+
+BaselineFile is Json { is_saved = true }
+
 // Reads a card that's to be probed.
 pub fn parse(source: [u8]) -> Description {
   file = decode(source)
@@ -34,6 +44,17 @@ pub fn parse_approved(source: [u8]) -> Standard {
   file = decode(source)
   if file.quickest_us is some(none) { fail Invalid { message: "\"quickest_us\": can't be null" } }
   Standard { layout: layout_in(file), quickest: file.quickest_us else none }
+}
+
+pub fn baseline_text(standard: Standard) -> Text {
+  file = BaselineFile {
+    mapping: standard.layout.mapping,
+    block_kib: standard.layout.block_pages * card.page_kib,
+    open_blocks: standard.layout.open_limit,
+    quickest_us: standard.quickest,
+  }
+
+  json.pretty(json.encode(file)) + "\n"
 }
 
 fn decode(source: [u8]) -> CardFile {

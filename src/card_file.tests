@@ -64,3 +64,17 @@ test "a card to be probed can't have a quickest write" {
   expect problem(with_quickest(each("400", "null")))
     == `"quickest_us": is only for an approved file`
 }
+
+test "every baseline reads back as an approved file that asks for the same" {
+  quickest = each(1, 400, Int.max_value())
+  for measured in layout.layouts {
+    standard = Standard { layout: measured, quickest }
+    expect parse_approved(baseline_text(standard)) == standard
+  }
+}
+
+test "a page-mapped baseline has no open blocks" {
+  standard = parse_approved(with_quickest("7"))
+  expect baseline_text(standard).words().list().join("")
+    == `{"mapping":"page","block_kib":128,"quickest_us":7}`
+}

@@ -1,8 +1,9 @@
-// flashprobe CARD... [--approved CARD]... [--budget WRITES] [--verbose | --lot]
+// flashprobe CARD... [--approved CARD... | --save FILE] [--budget WRITES] [--verbose | --lot]
 import cli
 import io
 import system
 import ./approval { Approved, Measured }
+import ./baseline { Decision }
 import ./card { Card }
 import ./card_file { Description }
 import ./findings
@@ -15,18 +16,21 @@ import ./sim/simulated { SimulatedCard }
 data Options {
   cards: CardFiles,          // JSON files that describe the cards to simulate
   approved: List<cli.File>,  // a card or a baseline that they may match
+  save: cli.File?,           // save what they have in common as a baseline, in a new file
   budget: Size = 3000,       // the most page writes that each card may get
   verbose: Bool,             // also list every write and its time
   lot: Bool,                 // print one table of verdicts in place of the reports
 }
   where not lot or approved.size > 0, "--lot needs --approved",
-    not (lot and verbose), "--lot can't be used with --verbose"
+    not (lot and verbose), "--lot can't be used with --verbose",
+    save is none or approved.size == 0, "--save can't be used with --approved"
 
 type CardFiles = List<cli.File> where it.size > 0
 
 Options is cli.Cli {
   cards as "CARD",
   approved as "-a --approved CARD",
+  save as "--save FILE",
   budget as "-b --budget WRITES",
   verbose as "-v --verbose"
 }
@@ -100,7 +104,39 @@ fn print(text: Str) {
   }
 }
 
+fn refuse_existing(file: cli.File) {
+  exists = io.exists(file.path()) catch e { fail Trouble { message: "{e.unquoted()}" } }
+  if exists { fail Trouble { message: "{file.text()}: already exists" } }
+}
+
+table status_after(decision: Decision) -> Status {
+  :save(_)          => :settled
+  :unknown_property => :undecided
+  :samples_differ   => :different
+  :damaged          => :damaged
+}
+
+fn save_baseline(file: cli.File, samples: [Measured]) -> Status {
+  decision = baseline.decide(samples)
+  if decision is :save(standard) {
+    // This still refuses a file that has appeared since the run began.
+    io.save_new(file.path(), card_file.baseline_text(standard)) catch e {
+      fail Trouble { message: "the baseline couldn't be saved: {e.unquoted()}" }
+    }
+  }
+
+  print("\n" + report.baseline_line(decision, file.text()))
+  status_after(decision)
+}
+
 claim never uses Card except [probe.probe]
+
+// No file is ever replaced, and the only one that's written is a baseline that the samples allow.
+claim never uses files except [files.read, io.save_new]
+
+claim before io.save_new(_, bytes, _) {
+  last baseline.decide returned :save(standard) and bytes == card_file.baseline_text(standard).bytes
+}
 
 fn run(options: Options) -> Status {
   claim before probe.probe(budget) { budget == options.budget }
@@ -118,17 +154,29 @@ fn run(options: Options) -> Status {
     }
   }
 
-  // The worst card decides.
-  claim if succeeds { status_of returned result }
-  claim if succeeds {
+  // A baseline is made from every card that was probed, and from nothing else.
+  claim before baseline.decide(samples) {
+    probe.probe.calls.size == options.cards.size
+      and (every probe.probe returned probed { samples.has(Measured(probed)) })
+      and every sample in samples {
+        any probe.probe returned probed { sample == Measured(probed) }
+      }
+  }
+
+  claim if succeeds { (baseline.decide called) == (options.save is not none) }
+
+  // If there's no baseline to decide on, the worst card decides.
+  claim if succeeds and options.save is none { status_of returned result }
+  claim if succeeds and options.save is none {
     every status_of returned status { Int(status) <= Int(result) }
   }
 
   // A mistake in any file stops the run before a card is written to.
+  if options.save is some(file) { refuse_existing(file) }
   descriptions = options.cards.map(file => load_card(file))
   approved = options.approved.map(file => load_approved(file))
 
-  var worst = Status.settled, lot = List<report.LotRow>()
+  var worst = Status.settled, lot = List<report.LotRow>(), samples = List<Measured>()
   for at, description in descriptions {
     outcome = with Card = SimulatedCard(description.hidden, description.timing, description.seed) {
       probe.probe(options.budget)
@@ -142,12 +190,14 @@ fn run(options: Options) -> Status {
       print(gap + report_on(name, outcome, approved, options))
     }
 
-    status = status_of(Measured(outcome), approved)
+    measured = Measured(outcome)
+    status = status_of(measured, approved)
     if Int(status) > Int(worst) { worst = status }
+    if options.save is not none { samples.push(measured) }
   }
 
   if options.lot { print(report.lot_table(lot)) }
-  worst
+  if options.save is some(file) { save_baseline(file, samples) } else { worst }
 }
 
 // The README's exit code for the cards that have been judged, written out apart from `Status`.
@@ -158,6 +208,14 @@ spec fn promised_exit_code() -> Int {
   if damaged { 4 } else if different { 1 } else if undecided { 3 } else { 0 }
 }
 
+// The same, for a run that was asked to save a baseline.
+spec fn promised_baseline_code() -> Int {
+  damaged = baseline.decide returned :damaged
+  differ = baseline.decide returned :samples_differ
+  unknown = baseline.decide returned :unknown_property
+  if damaged { 4 } else if differ { 1 } else if unknown { 3 } else { 0 }
+}
+
 fn main() -> u8 {
   claim cli.read<Options> called
   claim after cli.read<Options>(_, _, _, _, _) returned _ { run called }
@@ -165,7 +223,15 @@ fn main() -> u8 {
     last cli.read<Options>(_, _, _, _, _) returned given and identical(given, options)
   }
 
-  claim if run returned _ { result == promised_exit_code() }
+  claim if run returned _ {
+    result == if baseline.decide called { promised_baseline_code() } else { promised_exit_code() }
+  }
+
+  // A run that was asked for a baseline succeeds only if it has saved one.
+  claim if result == 0 {
+    after baseline.decide(_) returned _ { io.save_new returned _ }
+  }
+
   claim if run failed _ { result == 2 }
 
   options = cli.read<Options>("flashprobe") catch e { return cli.report(e) }

@@ -327,11 +327,106 @@ test "options that don't go together are refused" with scenarios {
     (options, reason) = each(
       ("--lot", "--lot needs --approved"),
       ("--lot -a hybrid -v", "--lot can't be used with --verbose"),
+      ("--save gold -a hybrid", "--save can't be used with --approved"),
+      ("--save gold --lot", "--lot needs --approved"),
     )
 
     result = run_command("hybrid {options}")
     expect result.exit_code == 2 and result.stdout == "" and result.stderr.contains(reason)
   })
+}
+
+test "a baseline is saved after the usual reports, and serves as an approved file" with scenarios {
+  with_tool(() => {
+    write_quiet_card("s1.json", usual_hybrid, 500)
+    write_quiet_card("s2.json", usual_hybrid + `, "seed": 2`, 400)
+    reports = run_command("s1.json s2.json").stdout
+    expect run_command("s1.json s2.json --save gold.json")
+      == CommandResult { stdout: reports + "\nSaved the baseline to gold.json\n" }
+
+    expect scenarios.read_file("gold.json") == """
+      \{
+        "mapping": "hybrid",
+        "block_kib": 4096,
+        "open_blocks": 4,
+        "quickest_us": 400
+      }
+
+      """
+
+    write_delivery()
+    expect run_command(delivery_command) == CommandResult { exit_code: 1, stdout: delivery_table }
+    expect run_command("gold.json").exit_code == 2
+  })
+}
+
+test "noisy samples pass against their own baseline" with scenarios {
+  with_tool(() => {
+    members = each(usual_hybrid, `"mapping": "page", "block_kib": 192`)
+    timing = `"timing": {"jitter_percent": 100, "stall_percent": 50}`
+    for seed in 1..=3 {
+      scenarios.write_file("s{seed}", "\{{members}, \"seed\": {seed}, {timing}}")
+    }
+
+    expect run_command("s1 s2 s3 --save gold").exit_code == 0
+    expect run_command("s1 s2 s3 --approved gold").exit_code == 0
+  })
+}
+
+test "no baseline is saved from samples that differ or aren't known" with scenarios {
+  with_tool(() => {
+    write_quiet_card("s1.json", usual_hybrid, 400)
+    write_quiet_card("s2.json", usual_hybrid, 801)
+    (command, exit_code, reason) = each(
+      ("s1.json s2.json", 1, "the samples differ"),
+      ("s1.json s2.json --budget 50", 1, "the samples differ"),
+      ("hybrid block", 1, "the samples differ"),
+      ("s1.json --budget 50", 3, "a property is unknown"),
+      ("s1.json s2.json --budget 0", 3, "a property is unknown"),
+    )
+
+    stdout = run_command(command).stdout + "\nNo baseline saved: {reason}\n"
+    expect run_command("{command} --save gold.json") == CommandResult { exit_code, stdout }
+    expect scenarios.read_file("gold.json") is none
+  })
+}
+
+test "no baseline is saved from a damaged sample" {
+  decision =
+    baseline.decide([Measured { fitting: [layout.layouts[0]], quickest: 400, is_damaged: true }])
+  expect report.baseline_line(decision, "gold") == "No baseline saved: a sample is damaged\n"
+  expect status_after(decision).exit_code == 4
+}
+
+test "a file that exists is refused before any card is probed" with scenarios {
+  with_tool(() => {
+    name = each("page", "hybrid")
+    before = scenarios.read_file(name)
+    expect run_command("hybrid --save {name}")
+      == CommandResult { exit_code: 2, stderr: "flashprobe: {name}: already exists\n" }
+    expect scenarios.read_file(name) == before
+  })
+}
+
+test "a baseline that can't be written isn't reported as saved" with scenarios {
+  with_tool(() => {
+    scenarios.main_host().edit_disk(disk => disk.free_bytes = 20)
+    name = each("gold", "missing/gold")
+    result = run_command("hybrid --save {name}")
+    expect result.exit_code == 2 and result.stdout == hybrid_report
+    expect result.stderr.starts_with("flashprobe: the baseline couldn't be saved: ")
+    expect scenarios.count_files_containing("\{\n") == 0 and scenarios.read_file(name) is none
+  })
+}
+
+test "a baseline is whole or missing, whatever goes wrong" with scenarios {
+  set_time_limit(120s)
+  with_tool(() => scenarios.check_all_or_nothing("hybrid --save gold"))
+}
+
+test "of two runs that save to one name, the later leaves the earlier's file" with scenarios {
+  set_time_limit(120s)
+  with_tool(() => scenarios.check_concurrent("hybrid --save gold", "block --save gold"))
 }
 
 const small_hybrid = `"mapping": "hybrid", "block_kib": 128, "open_blocks": 4`

@@ -3,6 +3,7 @@ import printf
 import unicode { Align }
 import ./approval { Approved, Measured, Standard, Verdict }
 import ./evidence { Evidence }
+import ./baseline { Decision }
 import ./findings { Comparison, Property }
 import ./layout
 import ./patterns { Pattern }
@@ -131,6 +132,17 @@ pub fn lot_table(lot: [LotRow]) -> Text {
   damaged = lot.count(it => it.verdict is :damaged)
   tally = "{same} same, {different} different, {undecided} undecided, {damaged} damaged"
   unicode.format_table(rows, []) + "Lot of {lot.size}: {tally}\n"
+}
+
+pub fn baseline_line(decision: Decision, name: Str) -> Text {
+  title: Text = match decision {
+    :damaged => "No baseline saved: a sample is damaged"
+    :samples_differ => "No baseline saved: the samples differ"
+    :unknown_property => "No baseline saved: a property is unknown"
+    :save(_) => "Saved the baseline to {name}"
+  }
+
+  section(title, "")
 }
 
 pub fn evidence_section(seen: Evidence) -> Text {

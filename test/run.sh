@@ -38,3 +38,26 @@ cat > hardest.json <<END
 END
 expect_exit 0 "$PROGRAM" hardest.json --budget 72057594037927936 --verbose
 expect_text out 'block size        8 MiB'
+
+# The longest times make a baseline that reads back, and it can be saved in another folder.
+mkdir saved
+expect_exit 0 "$PROGRAM" hardest.json --budget 100000 --save saved/gold.json
+expect_exit 0 "$PROGRAM" hardest.json --budget 100000 -a saved/gold.json -a card.json
+expect_text out 'Overall: SAME as saved/gold.json'
+[ "$(ls -A saved)" = gold.json ]
+
+# Whatever has the name is left alone, even a link that leads nowhere.
+ln -s nowhere link
+for name in saved/gold.json saved link; do
+  expect_exit 2 "$PROGRAM" card.json --save "$name"
+  expect_text err exists
+  [ ! -s out ]
+done
+[ ! -e nowhere ]
+
+expect_exit 2 "$PROGRAM" card.json --save missing/gold.json
+expect_text err "the baseline couldn't be saved"
+
+# A delivery ten times the usual size.
+expect_exit 0 "$PROGRAM" $(yes card.json | head -n 500) -a saved/gold.json -a card.json --lot
+expect_text out 'Lot of 500: 500 same, 0 different, 0 undecided, 0 damaged'
