@@ -77,11 +77,19 @@ fn quickest_of(samples: [Measured]) -> Micros? {
 }
 
 fn differ_in_speed(samples: [Measured]) -> Bool {
+  claim result == any one in samples {
+    any other in samples { conflict_in_speed(one, other) }
+  }
+
   quickest = quickest_of(samples) else return false
   samples.any(sample => sample.quickest is some(time) and approval.are_far_apart(time, quickest))
 }
 
 fn differ_in(samples: [Measured], property: Property) -> Bool {
+  claim result == any one in samples {
+    any other in samples { conflict_in(one, other, property) }
+  }
+
   found = samples.filter_map(sample => property.finding(sample.fitting).value())
   found.any(value => value != found[0])
 }

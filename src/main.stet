@@ -154,6 +154,19 @@ fn run(options: Options) -> Status {
     }
   }
 
+  // A card's row or its report is judged just as its exit code is.
+  claim before status_of(measured, approved) {
+    if options.lot {
+      last report.lot_row returned row and row.verdict == measured.verdict(approved)
+    } else {
+      last report.comparisons(shown, against) returned _
+        and shown == measured
+        and against == approved
+    }
+  }
+
+  claim before probe.probe(_) { options.save is none or io.exists returned false }
+
   // A baseline is made from every card that was probed, and from nothing else.
   claim before baseline.decide(samples) {
     probe.probe.calls.size == options.cards.size
@@ -178,6 +191,8 @@ fn run(options: Options) -> Status {
 
   var worst = Status.settled, lot = List<report.LotRow>(), samples = List<Measured>()
   for at, description in descriptions {
+    invariant if at == 0 { worst is :settled } else { status_of returned worst }
+
     outcome = with Card = SimulatedCard(description.hidden, description.timing, description.seed) {
       probe.probe(options.budget)
     }
