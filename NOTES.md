@@ -1,7 +1,7 @@
 # Notes
 
 ## Open questions about the spec
-- **What should a damaged card's report give as its verdict?** The ticket lists only SAME, DIFFERENT and UNDECIDED for `Overall:`, but the table says DAMAGED and the exit code is 4, and rule 8 has them all agree. So a damaged card's comparisons are followed by `Overall: DAMAGED`, even if there's only one. No card file can describe such a card.
+- **What should happen if `--protect` leaves too little of the card?** The ticket allows up to 1023 MiB, but the patterns need 288 MiB: 17 regions that can't share a block of 16 MiB, one of them two blocks wide. In less, a card could keep every region open and be misjudged, against rules 4 and 5. So above `--protect 736` a card gets no writes, every property is unknown, the evidence says why, and the exit code is 3. Finding some properties in less room would take new patterns.
 
 ## Rules that must always hold
 1. A card never gets more writes than my budget allows.
@@ -12,11 +12,15 @@
 6. A card passes only if every property was found, and it matches one approved file in everything that file asks for, never by mixing several.
 7. A baseline is saved only if every sample would pass against it. It holds only what was measured, and never replaces a file.
 8. The table, the reports and the exit code always give a card the same verdict.
+9. No page in the part that `--protect` names is ever written.
+10. Without `--protect`, or with `--protect 0`, every card gets the same writes and the same report as before there was such an option.
 
 ## Other rules that a user would notice
 - A budget below 48 isn't spent at all, since fewer writes can't show anything.
+- If the budget is below 48 and too much is protected as well, the evidence gives the budget as the reason.
+- Probing also keeps out of any block that could hold a protected page, since a card copies a whole block to merge it. The card may still merge a block there that it arrived with open.
 - Every file is read and checked before any card is probed.
-- The same file and budget always give the same report.
+- The same file, budget and `--protect` always give the same report.
 - An unknown property still counts as a difference once the approved value has been ruled out.
 - With several cards, the exit code is the worst one's: 4, then 1, then 3, then 0.
 - A page that reads back wrong gets one more write, if the budget has any left.
@@ -28,6 +32,7 @@
 - Anything at the name given to `--save` counts as existing, even a folder or a broken link. If it appears during the probing, it's kept, and the run exits with 2.
 
 ### Decided by the owner
+- **A damaged card's report says `Overall: DAMAGED`** after its comparisons, even if there's only one, so that it agrees with the table and the exit code.
 - **A wrong answer is rare, and not impossible,** since a stall can look just like an erase. A layout is dropped at odds of a hundred million to one, and a run makes several such comparisons.
 - **The contents needn't survive a faulty card.** A run reads back only the pages that it wrote, and keeps no writes in reserve. If a card spoiled some other page, the report would still say "as they were", and a page that's garbled when the budget is spent is reported but not restored.
 - **A card is undecided if the approved layout is ruled out but no one property is,** since there's no difference to name yet.
