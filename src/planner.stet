@@ -20,7 +20,7 @@ pub type Planner { addresses: Regions, queued: Deque<Write> }
 
 // The opening pushes out whatever blocks the card had open, and then finds its speed.
 pub fn Planner.new() -> Planner {
-  var planner = Planner { addresses: Regions(), queued: Deque() }
+  var planner = Planner { addresses: Regions(0), queued: Deque() }
   for _ in 0..layout.max_open_limit { planner.queue(:warm_up) }
   for _ in 0..evidence.calibration_writes { planner.queue(:next_page) }
   planner

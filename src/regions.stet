@@ -4,33 +4,64 @@ import ./card { Page }
 import ./layout
 import ./patterns { Pattern }
 
-// Every block size divides this, so each region begins a block, on any card.
-const region_spacing = 3 * layout.max_block_pages
+// The card is shared out in slots, each as large as the largest block.
+const slot_pages = layout.max_block_pages
+const slot_count = card.page_count / slot_pages
+
+// Every block size divides either this or a slot.
+const triple_block_pages = 768
+
+// There are more regions than any card can keep open, so the oldest is always closed.
+const min_regions = layout.max_open_limit + 1
+
+// Each region needs a slot, and at least one has to be wide.
+pub const min_free_pages = (min_regions + 1) * slot_pages
 
 // A region is given up after this many writes, before it could fill or leave the smallest block.
 const writes_per_region = layout.min_block_pages
 
 pub data Write { page: Page, pattern: Pattern }
 
-type Region { start: Page, last_page: Page, writes_left: Int = 0 }
+// Only a wide region can be straddled. It begins a block on any card, and has two slots, so that it
+// holds an edge of every size. A narrow one has a single slot.
+type Region { start: Page, is_wide: Bool, last_page: Page, writes_left: Int = 0 }
 
-// The region that was written last comes first. There are more of them than any card can keep open,
-// so the last one is always closed.
+// The region that was written last comes first.
 pub type Regions { by_recency: List<Region> }
   claim @by_recency.size > layout.max_open_limit
   claim every region in @by_recency { region.is_in_bounds() }
 
 // The region lies on the card, and the writes that it has left can't take it into the next one.
 spec fn Region.is_in_bounds(self) -> Bool {
-  @start + region_spacing <= card.page_count
+  end = @start + if @is_wide { 2 * slot_pages } else { writes_per_region }
+  end <= card.page_count
     and @writes_left >= 0
     and @start <= @last_page
-    and @last_page + @writes_left < @start + region_spacing
+    and @last_page + @writes_left < end
 }
 
-pub fn Regions.new() -> Regions {
-  starts = List.filled_by(card.page_count / region_spacing, at => Page(at * region_spacing))
-  Regions { by_recency: starts.reversed().map(start => Region { start, last_page: start }) }
+pub fn has_room(first_page: Page) -> Bool { card.page_count - first_page >= min_free_pages }
+
+// Lays the regions out from `first_page` on, with as many wide ones as there's room for. On any
+// card, no two of them share a block, and none shares one with an earlier page.
+pub fn Regions.new(first_page: Page) -> Regions {
+  proved require has_room(first_page)
+
+  var placed = List<Region>(), slot = first_page.ceil_div(slot_pages)
+  while slot < slot_count {
+    has_spare_slot = placed.size + slot_count - slot > min_regions
+    is_wide = has_spare_slot and slot % 3 == 0 and slot + 1 < slot_count
+    start = (slot * slot_pages).round_up(triple_block_pages)
+    placed.push(Region { start, is_wide, last_page: start })
+    slot += if is_wide { 2 } else { 1 }
+  }
+
+  // A narrow region costs a write whenever a straddle has to pass it, so none is kept needlessly.
+  while placed.size > min_regions {
+    _ = placed.remove(placed.find_where(region => not region.is_wide) else break)
+  }
+
+  Regions { by_recency: placed.reversed() }
 }
 
 // Returns any writes that set the pattern up, and then the one that tries it. They all have to be
@@ -51,6 +82,11 @@ pub fn Regions.plan(edit self, pattern: Pattern) -> List<Write> {
     :same_page => @revisit(0, 0, edit writes)
     :come_back(others) => @revisit(others, 1, edit writes)
     :straddle(size) => {
+      // Only the oldest region is sure to be closed, so a wide one has to wait for its turn.
+      while not @oldest().is_wide {
+        writes.push(Write { page: @open_oldest(0), pattern: :new_region })
+      }
+
       before_edge = @open_oldest(size - 1)
       writes.push(Write { page: before_edge, pattern: :new_region })
 
@@ -65,8 +101,11 @@ pub fn Regions.plan(edit self, pattern: Pattern) -> List<Write> {
   writes
 }
 
+fn Regions.oldest(self) -> Region { @by_recency[@by_recency.size - 1] }
+
 fn Regions.open_oldest(edit self, offset: Int) -> Page {
   proved require 0 <= offset < layout.max_block_pages
+  proved require offset == 0 or @oldest().is_wide
 
   oldest = @by_recency.remove(@by_recency.size - 1)
   page = oldest.start + offset

@@ -3,8 +3,8 @@ import ./card { Card }
 import ./layout { Layout }
 import ./sim/simulated { SimulatedCard, Timing }
 
-fn planned_pages(sequence: [Pattern]) -> List<List<Page>> {
-  var regions = Regions(), pages = List<List<Page>>()
+fn planned_pages(sequence: [Pattern], first_page: Page = 0) -> List<List<Page>> {
+  var regions = Regions(first_page), pages = List<List<Page>>()
   for pattern in sequence { pages.push(regions.plan(pattern).map(write => write.page)) }
   pages
 }
@@ -19,12 +19,59 @@ test "a straddle writes both sides of the edge, and ends the rotation" {
     == [[0], [3327, 3328], [6144, 9216, 6145]]
 }
 
+const mib = 64  // pages
+
+expect has_room(736 * mib) and not has_room(736 * mib + 1)
+
+test "with up to 192 MiB left out, the regions are just those that lie past it" {
+  for left_out in 0..=192 {
+    expected = List.filled_by(21, at => 48 * mib * at).filter(start => start >= left_out * mib)
+    placed = Regions(left_out * mib).by_recency.reversed()
+    expect placed.map(region => Int(region.start)) == expected
+    expect placed.all(region => region.is_wide)
+  }
+}
+
+test "in the least room, a straddle waits for the one wide region" {
+  pages = planned_pages([:straddle(1024), :straddle(8)], 736 * mib)
+  expect pages[0] == [744 * mib, 756 * mib, 784 * mib - 1, 784 * mib]
+  expect pages[1].size == 16 + 2 and pages[1][16..] == [768 * mib + 7, 768 * mib + 8]
+}
+
+// Every page that some pattern could write in this region.
+fn pages_of(region: Region) -> List<Int> {
+  var offsets = List.filled_by(writes_per_region, offset => Int(offset))
+  if region.is_wide {
+    for size in layout.block_sizes { offsets.extend([size - 1, size]) }
+  }
+
+  offsets.map(offset => region.start + offset)
+}
+
+test "no region shares a block with another, or with the part that's left out" {
+  set_time_limit(120s)
+  for left_out in 0..=736 {
+    placed = Regions(left_out * mib).by_recency
+    expect placed.size > layout.max_open_limit and placed.any(region => region.is_wide)
+    for size in layout.block_sizes {
+      var owners = Map<Int, Page>()
+      for region in placed {
+        for page in pages_of(region) {
+          block = page / size
+          expect block * size >= left_out * mib
+          expect owners.get_or_insert(block, region.start) == region.start
+        }
+      }
+    }
+  }
+}
+
 // Tries runs of random patterns on a card with no noise. Returns each write after the warm-up, and
 // whether it took longer than programming one page.
-fn try_patterns(hidden: Layout, seed: Int) -> List<(Write, Bool)> {
+fn try_patterns(hidden: Layout, seed: Int, first_page: Page) -> List<(Write, Bool)> {
   timing = Timing { jitter_percent: 0, stall_percent: 0 }
   bytes = List.filled(card.page_bytes, u8(0))
-  var rng = random.new(seed), regions = Regions(), writes = List<Write>()
+  var rng = random.new(seed), regions = Regions(first_page), writes = List<Write>()
   for _ in 0..layout.max_open_limit { writes.append(regions.plan(:warm_up)) }
   for _ in 0..40 {
     pattern = patterns.informative[rng.below(patterns.informative.size)]
@@ -42,12 +89,24 @@ fn try_patterns(hidden: Layout, seed: Int) -> List<(Write, Bool)> {
   seen
 }
 
+fn expect_patterns_hold(hidden: Layout, seed: Int, first_page: Page) {
+  for (write, is_slow) in try_patterns(hidden, seed, first_page) {
+    expect (hidden, write, is_slow) == (hidden, write, write.pattern.slows(hidden))
+  }
+}
+
 test "a write is slow on the simulated card exactly when its pattern says so" {
   set_time_limit(120s)
+  first_page = each(0, 736 * mib)
   for seed, hidden in layout.layouts {
-    if hidden.mapping is :page { continue }
-    for (write, is_slow) in try_patterns(hidden, seed) {
-      expect (hidden, write, is_slow) == (hidden, write, write.pattern.slows(hidden))
-    }
+    if hidden.mapping is not :page { expect_patterns_hold(hidden, seed, first_page) }
   }
+}
+
+// These cards keep the most open, with the smallest blocks and the largest.
+test "that holds whichever slot the regions begin at" {
+  set_time_limit(120s)
+  block_pages = each(8, 12, 768, 1024)
+  hidden = Layout { mapping: each(:block, :hybrid), block_pages, open_limit: 16 }
+  for slot in 0..=46 { expect_patterns_hold(hidden, slot, slot * slot_pages) }
 }
