@@ -1,4 +1,5 @@
 // Chooses each write, so as to tell apart the layouts that still fit in as few writes as it can.
+import ./card { Page }
 import ./evidence { Evidence, Fit }
 import ./layout { Layout }
 import ./patterns { Pattern }
@@ -19,15 +20,17 @@ const min_fast_writes = evidence.calibration_writes / 2
 pub type Planner { addresses: Regions, queued: Deque<Write> }
 
 // The opening pushes out whatever blocks the card had open, and then finds its speed.
-pub fn Planner.new() -> Planner {
-  var planner = Planner { addresses: Regions(0), queued: Deque() }
+pub fn Planner.new(first_page: Page) -> Planner {
+  proved require regions.has_room(first_page)
+
+  var planner = Planner { addresses: Regions(first_page), queued: Deque() }
   for _ in 0..layout.max_open_limit { planner.queue(:warm_up) }
   for _ in 0..evidence.calibration_writes { planner.queue(:next_page) }
   planner
 }
 
 // No fewer writes than this can say anything about a card.
-pub const opening_writes: Size = Planner().queued.size
+pub const opening_writes: Size = Planner(0).queued.size
 
 fn Planner.queue(edit self, pattern: Pattern) {
   claim @queued.size > old @queued.size

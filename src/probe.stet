@@ -2,6 +2,7 @@
 import ./card { Card, Page }
 import ./evidence { Evidence, Measurement }
 import ./planner { Planner }
+import ./regions
 
 pub data Outcome {
   seen: Evidence,
@@ -17,8 +18,9 @@ spec fn is_log_of(measurements: [Measurement], calls: [CallOf<Card.write>]) -> B
 }
 
 // Each write puts back the bytes that its page held at the start, so a sound card has its original
-// contents at every moment, and no part of the budget has to be held back for restoring them.
-pub fn probe(budget: Size) -> Outcome uses Card {
+// contents at every moment, and no part of the budget has to be held back for restoring them. The
+// pages before `first_page` are protected.
+pub fn probe(budget: Size, first_page: Page = 0) -> Outcome uses Card {
   claim Card.write.calls.size <= budget
   claim result.writes == Card.write.calls.size
 
@@ -36,8 +38,10 @@ pub fn probe(budget: Size) -> Outcome uses Card {
   // The evidence is each probing write's own page and time, in order.
   claim is_log_of(result.seen.measurements, Card.write.calls)
 
-  // A probe that can afford its opening ends only with an answer, or with its budget spent.
+  // A probe that can afford its opening, and has 288 MiB to write in, ends only with an answer, or
+  // with its budget spent.
   claim budget < planner.opening_writes
+    or (card.page_count - first_page) * card.page_kib < 288 * 1024
     or result.seen.is_conclusive()
     or result.seen.measurements.size == budget
 
@@ -48,7 +52,13 @@ pub fn probe(budget: Size) -> Outcome uses Card {
     every Card.write(page, bytes) returned _ { checked.get(page) == bytes }
   }
 
-  var seen = Evidence(), plan = Planner(), originals = Map<Page, List<u8>>(), writes = 0
+  // In too little room, a card could keep every region open, and the patterns would mislead.
+  var seen = Evidence(), originals = Map<Page, List<u8>>(), writes = 0
+  if not regions.has_room(first_page) {
+    return Outcome { seen, writes, pages_written: 0, damaged_pages: find_damage(originals) }
+  }
+
+  var plan = Planner(first_page)
   while budget >= planner.opening_writes and writes < budget {
     invariant every kept, bytes in originals {
       any Card.read(source) returned held { source == kept and held == bytes }

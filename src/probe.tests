@@ -10,8 +10,16 @@ const typical = Layout { mapping: :hybrid, block_pages: 256, open_limit: 4 }
 
 type LayoutIndex = Int where 0 <= it < 495
 
-fn probe_simulated(hidden: Layout, timing: Timing, seed: Int, budget: Size) -> Outcome {
-  with Card = SimulatedCard(hidden, timing, seed) { probe(budget) }
+const mib = 64  // pages
+
+fn probe_simulated(
+  hidden: Layout,
+  timing: Timing,
+  seed: Int,
+  budget: Size,
+  first_page: Page = 0,
+) -> Outcome {
+  with Card = SimulatedCard(hidden, timing, seed) { probe(budget, first_page) }
 }
 
 fn read_page(edit simulated: SimulatedCard, page: Page) -> List<u8> {
@@ -45,8 +53,8 @@ test "whatever the noise and the budget, the true layout is never ruled out" (
 
 // Probes a card to the end. A smaller budget only cuts the same run short, so looking after each
 // write covers every budget.
-fn expect_never_misled(hidden: Layout, timing: Timing, seed: Int) {
-  outcome = probe_simulated(hidden, timing, seed, ample)
+fn expect_never_misled(hidden: Layout, timing: Timing, seed: Int, first_page: Page = 0) {
+  outcome = probe_simulated(hidden, timing, seed, ample, first_page)
   expect outcome.seen.fitting_layouts() == [hidden]
 
   var seen = Evidence()
@@ -87,6 +95,47 @@ test "that holds for the largest blocks, with the shortest and the longest times
   }
 
   expect_never_misled(drawn_layout(each(Mapping.all), each(13, 14), 16), timing, 1)
+}
+
+type RoomyFence = Int where 0 <= it <= 736
+
+test "it also holds with up to 736 MiB protected" (
+  mapping: Mapping,
+  size: SizeIndex,
+  limit: OpenLimit,
+  timing: Timing,
+  seed: Int,
+  protected: RoomyFence,
+) {
+  set_time_limit(120s)
+  expect_never_misled(drawn_layout(mapping, size, limit), timing, seed, protected * mib)
+}
+
+test "in the least room, every layout is still found" {
+  set_time_limit(120s)
+  for seed, hidden in layout.layouts {
+    outcome = probe_simulated(hidden, Timing {}, seed, ample, 736 * mib)
+    expect outcome.seen.fitting_layouts() == [hidden]
+    expect hidden.mapping is :page or outcome.writes <= 500
+  }
+}
+
+test "in any less, nothing is written and every layout fits"
+    with Card = SimulatedCard(typical, Timing {}, 1) {
+  outcome = probe(ample, each(737, 1023) * mib)
+  expect Card.write never called
+  expect outcome.writes == 0 and outcome.seen.fitting_layouts() == layout.layouts
+}
+
+test "with up to 192 MiB protected, a quiet card gets the same patterns as with none" (
+  at: LayoutIndex,
+) {
+  set_time_limit(120s)
+  quiet = Timing { jitter_percent: 0, stall_percent: 0 }
+  whole = probe_simulated(layout.layouts[at], quiet, 1, 300).seen.measurements
+  fenced =
+    probe_simulated(layout.layouts[at], quiet, 1, 300, Sim.below(193) * mib).seen.measurements
+  expect fenced.map(it => it.write.pattern) == whole.map(it => it.write.pattern)
 }
 
 test "a smaller budget makes the first writes of the same run" (
@@ -261,4 +310,12 @@ test "every damaged page is listed, and no other"
   written = Set.of(outcome.seen.measurements.map(it => it.write.page)).keys()
   expect outcome.pages_written == written.size and outcome.damaged_pages.size > 1
   expect outcome.damaged_pages == written.filter(page => page % 2 == 1)
+}
+
+test "no write goes to a protected page, even to restore one"
+    with Card = HalfBrokenCard { sound: SimulatedCard(typical, Timing {}, 1) } {
+  first_page = each(1, 48, 49, 192, 193, 736) * mib
+  outcome = probe(ample, first_page)
+  expect outcome.writes > outcome.seen.measurements.size
+  expect Card.write.calls.all(call => call.args.page >= first_page)
 }
