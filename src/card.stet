@@ -2,6 +2,7 @@
 
 pub const page_kib = 16
 pub const page_bytes = page_kib * 1024
+pub const pages_per_mib = 1024 / page_kib
 pub const page_count = 65_536  // Every card holds 1 GiB.
 
 pub type Page = Int where 0 <= it < page_count

@@ -1,4 +1,5 @@
 // flashprobe CARD... [--approved CARD... | --save FILE] [--budget WRITES] [--verbose | --lot]
+//   [--protect MIB]
 import cli
 import io
 import system
@@ -14,24 +15,27 @@ import ./sim/simulated { SimulatedCard }
 // Finds the block size, open-block limit and mapping style of simulated memory cards, from how long
 // their writes take.
 data Options {
-  cards: CardFiles,          // JSON files that describe the cards to simulate
-  approved: List<cli.File>,  // a card or a baseline that they may match
-  save: cli.File?,           // save what they have in common as a baseline, in a new file
-  budget: Size = 3000,       // the most page writes that each card may get
-  verbose: Bool,             // also list every write and its time
-  lot: Bool,                 // print one table of verdicts in place of the reports
+  cards: CardFiles,           // JSON files that describe the cards to simulate
+  approved: List<cli.File>,   // a card or a baseline that they may match
+  save: cli.File?,            // save what they have in common as a baseline, in a new file
+  budget: Size = 3000,        // the most page writes that each card may get
+  protect: ProtectedMib = 0,  // write nothing to this many MiB at the start of each card
+  verbose: Bool,              // also list every write and its time
+  lot: Bool,                  // print one table of verdicts in place of the reports
 }
   where not lot or approved.size > 0, "--lot needs --approved",
     not (lot and verbose), "--lot can't be used with --verbose",
     save is none or approved.size == 0, "--save can't be used with --approved"
 
 type CardFiles = List<cli.File> where it.size > 0
+type ProtectedMib = Int where 0 <= it <= 1023
 
 Options is cli.Cli {
   cards as "CARD",
   approved as "-a --approved CARD",
   save as "--save FILE",
   budget as "-b --budget WRITES",
+  protect as "--protect MIB",
   verbose as "-v --verbose"
 }
 
@@ -91,9 +95,9 @@ fn status_of(measured: Measured, approved: [Approved]) -> Status {
 }
 
 fn report_on(name: Str, outcome: Outcome, approved: [Approved], options: Options) -> Text {
-  var sections: List<Text> = [report.summary(name, outcome, options.budget)]
+  var sections: List<Text> = [report.summary(name, outcome, options.budget, options.protect)]
   sections.append(report.comparisons(Measured(outcome), approved))
-  sections.push(report.evidence_section(outcome.seen))
+  sections.push(report.evidence_section(outcome.seen, options.budget))
   if options.verbose { sections.push(report.every_write(outcome.seen)) }
   sections.join("\n")
 }
@@ -139,7 +143,7 @@ claim before io.save_new(_, bytes, _) {
 }
 
 fn run(options: Options) -> Status {
-  claim before probe.probe(budget) { budget == options.budget }
+  claim before probe.probe(budget, _) { budget == options.budget }
 
   // Each card is probed once, and judged against every approved file.
   claim if succeeds { probe.probe.calls.size == options.cards.size }
@@ -165,7 +169,7 @@ fn run(options: Options) -> Status {
     }
   }
 
-  claim before probe.probe(_) { options.save is none or io.exists returned false }
+  claim before probe.probe(_, _) { options.save is none or io.exists returned false }
 
   // A baseline is made from every card that was probed, and from nothing else.
   claim before baseline.decide(samples) {
@@ -194,7 +198,7 @@ fn run(options: Options) -> Status {
     invariant if at == 0 { worst is :settled } else { status_of returned worst }
 
     outcome = with Card = SimulatedCard(description.hidden, description.timing, description.seed) {
-      probe.probe(options.budget)
+      probe.probe(options.budget, options.protect * card.pages_per_mib)
     }
 
     name = options.cards[at].text()

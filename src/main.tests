@@ -429,6 +429,166 @@ test "of two runs that save to one name, the later leaves the earlier's file" wi
   with_tool(() => scenarios.check_concurrent("hybrid --save gold", "block --save gold"))
 }
 
+test "protecting nothing is the same as leaving the option out" with scenarios {
+  with_tool(() => {
+    expect run_command("hybrid --protect 0") == CommandResult { stdout: hybrid_report }
+    expect run_command("hybrid page -v --protect 8 --protect 0") == run_command("hybrid page -v")
+  })
+}
+
+test "only a whole number of MiB up to 1023 can be protected" with scenarios {
+  with_tool(() => {
+    result =
+      run_command("hybrid --protect {each("1024", "1.5", "-1", "8M", "1e2", "9".repeat(20), "")}")
+    expect result.exit_code == 2 and result.stdout == "" and result.stderr.contains("--protect")
+  })
+}
+
+test "the listing counts pages from the start of the card, and has no protected one"
+    with scenarios {
+  with_tool(() => {
+    (mib, first_page) = each((8, 3072), (48, 3072), (49, 6144), (736, 47_616))
+    result = run_command("{each("hybrid", "page")} --protect {mib} --verbose")
+    expect result.exit_code == 0
+    expect result.stdout.contains("read back)\n  protected         the first {mib} MiB\n\n")
+
+    (_, some(listing)) = result.stdout.cut_text("Every write\n") else panic("there's no listing")
+    pages = listing.lines()[1..].map(line => line.words().get(1)?.to_int() else panic("no page"))
+    expect pages[0] == first_page and pages.all(page => page >= 64 * mib)
+  })
+}
+
+fn unprobed_summary(name: Str, budget: Int, protected_mib: Int) -> Text {
+  """
+    Card {name}
+      mapping style     unknown (could be block, hybrid or page)
+      block size        unknown (could be 128 KiB to 16 MiB)
+      open-block limit  unknown (could be 1 to 16 or no limit)
+      writes            0 of a budget of {budget}
+      contents          as they were (0 pages read back)
+      protected         the first {protected_mib} MiB
+
+
+    """
+}
+
+const too_few_writes = "Evidence\n  None, since probing takes at least 48 writes.\n"
+
+test "the last --protect counts, and is shown even for cards that got no writes" with scenarios {
+  with_tool(() => {
+    write_quiet_card("s1.json", `"mapping": "page", "block_kib": 128`, 500)
+    write_quiet_card("s2.json", `"mapping": "page", "block_kib": 128, "seed": 7`, 450)
+    reports = ["s1.json", "s2.json"].map(name => unprobed_summary(name, 47, 64) + too_few_writes)
+    stdout = reports.join("\n") + "\nNo baseline saved: a property is unknown\n"
+    expect run_command("s1.json s2.json --protect 4 --protect 64 --budget 47 --save gold.json")
+      == CommandResult { exit_code: 3, stdout }
+  })
+}
+
+test "the protected part is shown before any comparison" with scenarios {
+  with_tool(() => {
+    mib = each(16, 1023)
+    comparison = """
+      Compared with hybrid: UNDECIDED
+        mapping style     can't tell whether it's hybrid
+        block size        can't tell whether it's 4 MiB
+        open-block limit  can't tell whether it's 4
+
+
+      """
+
+    stdout = unprobed_summary("hybrid", 0, mib) + comparison + too_few_writes
+    expect run_command("hybrid --protect {mib} --budget 0 --approved hybrid")
+      == CommandResult { exit_code: 3, stdout }
+  })
+}
+
+test "a card with too little left to probe is undecided, and the report says why" with scenarios {
+  with_tool(() => {
+    (mib, budget) = (each(737, 1023), each(48, 3000))
+    stdout = unprobed_summary("hybrid", budget, mib)
+      + "Evidence\n  None, since probing takes at least 288 MiB that isn't protected.\n"
+
+    expect run_command("hybrid --protect {mib} -b {budget}")
+      == CommandResult { exit_code: 3, stdout }
+    expect run_command("hybrid --protect {mib} -a page --lot").exit_code == 3
+    expect run_command("hybrid --protect {mib} --save gold").exit_code == 3
+    expect scenarios.read_file("gold") is none
+  })
+}
+
+test "a baseline doesn't depend on what was protected" with scenarios {
+  with_tool(() => {
+    write_quiet_card("card", usual_hybrid, 400)
+    expect run_command("card --save whole").exit_code == 0
+    expect run_command("card --save fenced --protect {each(8, 736)}").exit_code == 0
+    expect scenarios.read_file("fenced") == scenarios.read_file("whole")
+  })
+}
+
+test "a lot of page-mapped cards can be protected" with scenarios {
+  with_tool(() => {
+    write_quiet_card("p.json", `"mapping": "page", "block_kib": 256`, 400)
+    write_quiet_card("q.json", `"mapping": "page", "block_kib": 2048, "seed": 5`, 400)
+    scenarios.write_file("gold.json", `{"mapping": "page", "block_kib": 256}`)
+    stdout = """
+      card    verdict    matches    mapping  block    open      quickest  writes
+      p.json  SAME       gold.json  page     256 KiB  no limit  0.400 ms  166
+      q.json  DIFFERENT  -          page     unknown  no limit  0.400 ms  200
+      Lot of 2: 1 same, 1 different, 0 undecided, 0 damaged
+
+      """
+
+    expect run_command("p.json q.json --protect 8 --budget 200 --approved gold.json --lot")
+      == CommandResult { exit_code: 1, stdout }
+  })
+}
+
+fn with_open_blocks(mapping: Str, block_kib: Int, open_blocks: Int, seed: Int) -> Text {
+  "\"mapping\": \"{mapping}\", \"block_kib\": {block_kib}, "
+    + "\"open_blocks\": {open_blocks}, \"seed\": {seed}"
+}
+
+test "a protected part that ends inside a block doesn't move the edges" with scenarios {
+  with_tool(() => {
+    write_quiet_card("a.json", usual_hybrid, 400)
+    write_quiet_card("b.json", with_open_blocks("hybrid", 6144, 2, seed: 2), 400)
+    write_quiet_card("c.json", with_open_blocks("block", 192, 1, seed: 3), 400)
+    write_approved("gold.json", usual_hybrid, 400)
+    stdout = """
+      card    verdict    matches    mapping  block    open  quickest  writes
+      a.json  SAME       gold.json  hybrid   4 MiB    4     0.400 ms  104
+      b.json  DIFFERENT  -          hybrid   6 MiB    2     0.400 ms  104
+      c.json  DIFFERENT  -          block    192 KiB  1     0.400 ms  104
+      Lot of 3: 1 same, 2 different, 0 undecided, 0 damaged
+
+      """
+
+    expect run_command("a.json b.json c.json --approved gold.json --lot --protect 1")
+      == CommandResult { exit_code: 1, stdout }
+  })
+}
+
+test "nor does one that's longer than the first region" with scenarios {
+  with_tool(() => {
+    write_quiet_card("a.json", with_open_blocks("block", 12_288, 8, seed: 1), 400)
+    write_quiet_card("b.json", with_open_blocks("hybrid", 16_384, 11, seed: 2), 500)
+    write_quiet_card("c.json", `"mapping": "page", "block_kib": 384, "seed": 3`, 400)
+    scenarios.write_file("gold.json", `{"mapping": "block", "block_kib": 12288, "open_blocks": 8}`)
+    stdout = """
+      card    verdict    matches    mapping  block    open      quickest  writes
+      a.json  SAME       gold.json  block    12 MiB   8         0.400 ms  103
+      b.json  DIFFERENT  -          hybrid   16 MiB   11        0.500 ms  92
+      c.json  DIFFERENT  -          page     384 KiB  no limit  0.400 ms  243
+      Lot of 3: 1 same, 2 different, 0 undecided, 0 damaged
+
+      """
+
+    expect run_command("a.json b.json c.json --approved gold.json --lot --protect 50")
+      == CommandResult { exit_code: 1, stdout }
+  })
+}
+
 const small_hybrid = `"mapping": "hybrid", "block_kib": 128, "open_blocks": 4`
 
 // With these seeds, all 28 of the calibration's writes stall.
@@ -570,7 +730,7 @@ test "if no candidate fits, the card is undecided, and the report says why" {
   expect status_of(Measured(outcome), []) == :undecided
   expect status_of(Measured(outcome), [approving(layout.layouts[0])]) == :undecided
   expect report.summary("a", outcome, 3000).count("unknown (no candidate fits)") == 3
-  expect report.evidence_section(outcome.seen)
+  expect report.evidence_section(outcome.seen, 3000)
     .ends_with("Every candidate needed some write to be slow that was fast.\n")
 }
 
@@ -582,7 +742,7 @@ test "whatever the times, the report agrees with the exit code" (times: Times, b
   fitting = outcome.seen.fitting_layouts()
   is_unknown = report.summary("a", outcome, outcome.writes).contains("unknown")
   expect is_unknown == (status_of(Measured(outcome), []) is :undecided)
-  expect report.evidence_section(outcome.seen).starts_with("Evidence")
+  expect report.evidence_section(outcome.seen, 4 * Int(budget)).starts_with("Evidence")
 
   approved = Standard {
     layout: sim.one_of(fitting.first_items(1) + layout.layouts[..1]),
@@ -602,7 +762,8 @@ test "whatever the times, the report agrees with the exit code" (times: Times, b
 
 test "the table and the listing call a write slow from just over the limit" {
   outcome = with Card = ScriptedCard { times: [400, 800, 801, 400] } { probe.probe(48) }
-  rows = report.evidence_section(outcome.seen).lines().map(line => line.words().list().join(" "))
+  rows =
+    report.evidence_section(outcome.seen, 48).lines().map(line => line.words().list().join(" "))
   expect rows[0] == "Evidence (slow is over 0.800 ms)"
   expect rows[2] == "the next page 28 8 0.400 ms"
 
@@ -637,7 +798,7 @@ test "the evidence accounts for each block size that a page-mapped card's findin
   fitting = seen.fitting_layouts()
   if fitting.any(it => it.mapping is not :page) { return }
 
-  text = report.evidence_section(seen)
+  text = report.evidence_section(seen, budget)
   smallest = layout.block_sizes.first_where(pages => could_erase_every(pages, seen))
     else panic("the card's own size is possible")
 

@@ -2,6 +2,7 @@
 import printf
 import unicode { Align }
 import ./approval { Approved, Measured, Standard, Verdict }
+import ./card
 import ./evidence { Evidence }
 import ./baseline { Decision }
 import ./findings { Comparison, Property }
@@ -9,6 +10,7 @@ import ./layout
 import ./patterns { Pattern }
 import ./planner
 import ./probe { Outcome }
+import ./regions
 
 // A title may have a file's name in it.
 fn section(title: Str, body: Str) -> Text {
@@ -17,13 +19,14 @@ fn section(title: Str, body: Str) -> Text {
 
 fn milliseconds(time: Int) -> Text { "{time / 1000}.{(time % 1000).zero_pad(3)} ms" }
 
-pub fn summary(name: Str, outcome: Outcome, budget: Size) -> Text {
+pub fn summary(name: Str, outcome: Outcome, budget: Size, protected_mib: Size = 0) -> Text {
   fitting = outcome.seen.fitting_layouts()
   var rows =
     Property.all.map(property => row(property.title, property.describe(property.finding(fitting))))
 
   rows.push(row("writes", "{outcome.writes} of a budget of {budget}"))
   rows.push(row("contents", contents(outcome)))
+  if protected_mib > 0 { rows.push(row("protected", "the first {protected_mib} MiB")) }
   section("Card {name}", unicode.format_table(rows, []))
 }
 
@@ -145,11 +148,15 @@ pub fn baseline_line(decision: Decision, name: Str) -> Text {
   section(title, "")
 }
 
-pub fn evidence_section(seen: Evidence) -> Text {
-  fast_limit = seen.fast_limit else return section(
-    "Evidence",
-    "None, since probing takes at least {planner.opening_writes} writes.",
-  )
+// A card goes unprobed only for want of writes or of room.
+fn unmet_need(budget: Size) -> Text {
+  if budget < planner.opening_writes { return "{planner.opening_writes} writes" }
+  "{regions.min_free_pages / card.pages_per_mib} MiB that isn't protected"
+}
+
+pub fn evidence_section(seen: Evidence, budget: Size) -> Text {
+  fast_limit = seen.fast_limit
+    else return section("Evidence", "None, since probing takes at least {unmet_need(budget)}.")
 
   var rows: List<List<Text>> = [["write", "tries", "slow", "median", "always slow if"]]
   for pattern in patterns.informative {

@@ -39,6 +39,13 @@ END
 expect_exit 0 "$PROGRAM" hardest.json --budget 72057594037927936 --verbose
 expect_text out 'block size        8 MiB'
 
+# The same card in the least room that can be probed, and with the most that can be protected.
+expect_exit 0 "$PROGRAM" hardest.json --budget 72057594037927936 --verbose --protect 736
+expect_text out 'block size        8 MiB'
+awk '$1 ~ /^[0-9]+$/ { listed++; if ($2 < 736 * 64) exit 1 } END { if (!listed) exit 1 }' out
+expect_exit 3 "$PROGRAM" hardest.json --budget 72057594037927936 --protect 1023
+expect_text out 'protected         the first 1023 MiB'
+
 # The longest times make a baseline that reads back, and it can be saved in another folder.
 mkdir saved
 expect_exit 0 "$PROGRAM" hardest.json --budget 100000 --save saved/gold.json
