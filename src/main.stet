@@ -145,6 +145,9 @@ claim before io.save_new(_, bytes, _) {
 fn run(options: Options) -> Status {
   claim before probe.probe(budget, _) { budget == options.budget }
 
+  // Every card's protected part is just what was asked for. Both sides are in KiB.
+  claim before probe.probe(_, first_page) { first_page * 16 == options.protect * 1024 }
+
   // Each card is probed once, and judged against every approved file.
   claim if succeeds { probe.probe.calls.size == options.cards.size }
   claim if succeeds { status_of.calls.size == options.cards.size }

@@ -18,10 +18,14 @@ const stages: List<List<Pattern>> = [
 const min_fast_writes = evidence.calibration_writes / 2
 
 pub type Planner { addresses: Regions, queued: Deque<Write> }
+  claim every write in @queued { write.page >= @first_page() }
+
+pub spec fn Planner.first_page(self) -> Page { @addresses.first_page }
 
 // The opening pushes out whatever blocks the card had open, and then finds its speed.
 pub fn Planner.new(first_page: Page) -> Planner {
   proved require regions.has_room(first_page)
+  claim result.first_page() == first_page
 
   var planner = Planner { addresses: Regions(first_page), queued: Deque() }
   for _ in 0..layout.max_open_limit { planner.queue(:warm_up) }
@@ -41,6 +45,8 @@ fn Planner.queue(edit self, pattern: Pattern) {
 // Returns none when there's nothing left to learn.
 pub fn Planner.next_write(edit self, seen: Evidence) -> Write? {
   claim never panics
+  claim @first_page() == old @first_page()
+  claim if result is some(write) { write.page >= @first_page() }
 
   // Probing goes on for just as long as two layouts fit.
   claim (result is none) == seen.is_conclusive()

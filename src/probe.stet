@@ -24,6 +24,9 @@ pub fn probe(budget: Size, first_page: Page = 0) -> Outcome uses Card {
   claim Card.write.calls.size <= budget
   claim result.writes == Card.write.calls.size
 
+  // No write of any kind goes to a protected page.
+  claim before Card.write(page, _) { page >= first_page }
+
   // A page only ever gets the bytes that it held before its first write.
   claim before Card.write(page, bytes) {
     any Card.read(source) returned held { source == page and held == bytes }

@@ -27,9 +27,10 @@ pub data Write { page: Page, pattern: Pattern }
 type Region { start: Page, is_wide: Bool, last_page: Page, writes_left: Int = 0 }
 
 // The region that was written last comes first.
-pub type Regions { by_recency: List<Region> }
+pub type Regions { pub readonly first_page: Page, by_recency: List<Region> }
   claim @by_recency.size > layout.max_open_limit
   claim every region in @by_recency { region.is_in_bounds() }
+  claim every region in @by_recency { region.start >= @first_page }
 
 // The region lies on the card, and the writes that it has left can't take it into the next one.
 spec fn Region.is_in_bounds(self) -> Bool {
@@ -46,9 +47,14 @@ pub fn has_room(first_page: Page) -> Bool { card.page_count - first_page >= min_
 // card, no two of them share a block, and none shares one with an earlier page.
 pub fn Regions.new(first_page: Page) -> Regions {
   proved require has_room(first_page)
+  claim never panics
+  claim result.first_page == first_page
 
   var placed = List<Region>(), slot = first_page.ceil_div(slot_pages)
   while slot < slot_count {
+    // The slots that are left can still make up the number.
+    invariant placed.size + slot_count - slot >= min_regions
+
     has_spare_slot = placed.size + slot_count - slot > min_regions
     is_wide = has_spare_slot and slot % 3 == 0 and slot + 1 < slot_count
     start = (slot * slot_pages).round_up(triple_block_pages)
@@ -61,7 +67,7 @@ pub fn Regions.new(first_page: Page) -> Regions {
     _ = placed.remove(placed.find_where(region => not region.is_wide) else break)
   }
 
-  Regions { by_recency: placed.reversed() }
+  Regions { first_page, by_recency: placed.reversed() }
 }
 
 // Returns any writes that set the pattern up, and then the one that tries it. They all have to be
@@ -69,6 +75,7 @@ pub fn Regions.new(first_page: Page) -> Regions {
 pub fn Regions.plan(edit self, pattern: Pattern) -> List<Write> {
   claim never panics
   claim result.size > 0
+  claim every write in result { write.page >= @first_page }
 
   var writes = List<Write>()
   page = match pattern {
