@@ -1,9 +1,11 @@
 #!/bin/sh
 # Builds the program, has it probe every layout with 12 kinds of timing and ten seeds for each, and
 # expects the right answer every time. That's 59,400 runs, and takes about five minutes.
+# An argument is passed to --protect. With 736, the least room, it takes about twice as long.
 set -eu
 
 seeds=10
+protect=${1:-0}
 
 scratch=$(mktemp -d)
 trap 'rm -rf "$scratch"' EXIT
@@ -45,7 +47,8 @@ $timings
 END
 
   code=0
-  ./flashprobe card-*.json --approved approved.json --budget 100000 > out || code=$?
+  ./flashprobe card-*.json --approved approved.json --budget 100000 --protect "$protect" > out \
+    || code=$?
   if [ "$code" != 0 ] || [ "$(grep -c ': SAME$' out)" != "$count" ]; then
     echo "{$1}: the exit code was $code, and these cards weren't the same:"
     awk '/^Card / { card = $2 } /^Compared / && !/: SAME$/ { system("cat " card) }' out
