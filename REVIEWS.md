@@ -38,3 +38,45 @@ NOTES.md or README.md already names each of these gaps. The worst is first.
    with `--budget 48` or 49, against a baseline saved from cards/approved.json. Every quick write
    stalls, so it's measured at 1.349 ms against 0.407 ms. It's UNDECIDED with a budget of 50, and SAME
    with the default. Finding that seed took a search of 700 million, which fits the README's odds.
+
+## 2027-01-08, at d987cb4
+**No bug was found.** This review looked where the one above didn't.
+
+### What was tried
+- The evidence in 12,000 generated reports. A separate script worked out which layouts fit from just
+  the pages and times that `--verbose` lists. It got the same values and the same "could be" lists,
+  with 5,529 of the cards undecided. The counts, the medians and the facts under each table agreed too.
+- 5,996 of those cards against builds from before `--protect` and from before baselines. The writes,
+  reports and exit codes were identical.
+- `--save` with 3,000 sets of two to five samples, in both orders, with mixed layouts, small budgets
+  and speeds near twice. Each decision and file was right, and with the same options, every sample
+  passed against its baseline.
+- The README's counts of writes, for page-mapped cards from 2 MiB up and at seven values of `--protect`.
+- Options that are joined, cut short or missing their value. `--save` given twice, through a linked
+  folder and `..`, and to names of 255 bytes or with shell characters.
+- Files with a byte-order mark, UTF-16, escaped names or numbers such as `128.0`, a 1 GiB image, and a
+  report piped back in as a card.
+- Damaged cards, in an uncommitted copy whose simulator garbles pages. The report, the table, `--save`
+  and the exit code all agreed.
+
+### For the owner to decide
+Each of these follows a ticket, NOTES.md or README.md. The worst is first.
+
+1. **A card that's far slower at everything but its quickest write passes.** Probe
+   `{"mapping": "hybrid", "block_kib": 4096, "open_blocks": 4, "timing": {"erase_us": 3000000, "stall_percent": 50, "stall_us": 5000000}}`
+   against a baseline saved from cards/approved.json. It's SAME, though its median write to a new
+   region takes 6,298 ms and the sample's takes 120 ms. `--lot` shows only its quickest, 0.402 ms.
+   Should the slow writes be compared too?
+2. **A card that garbles pages passes without a warning, if they can be restored.** No card file can
+   describe one, so this was seen only in the copy. With writes 20 to 24 garbled, a card was SAME, its
+   contents were "as they were", and `--save` took it as a sample. The summary counted 115 writes, but
+   `--verbose` listed 110, leaving out the five that restored. Should a report name such pages?
+3. **A sample can differ from its own baseline under other options,** if the samples are almost twice
+   apart in speed. With `--protect 736`, save one from cards/approved.json and
+   `{"mapping": "hybrid", "block_kib": 4096, "open_blocks": 4, "seed": 33, "timing": {"write_us": 810, "erase_us": 4000}}`.
+   That sample is SAME with `--protect 736` (0.811 ms against 0.407 ms), and DIFFERENT without it
+   (0.819 ms). Should samples have to agree more closely than a delivery does?
+4. **The default budget is too small for a page-mapped card with blocks of 6 or 8 MiB.**
+   `{"mapping": "page", "block_kib": 6144}` is UNDECIDED against itself. For both sizes, each of seeds
+   1 to 1,000 needed over 3,000 writes. The README's 6,000 was enough for all but two at 8 MiB, such as
+   seed 961, which needs 6,155.
