@@ -87,6 +87,44 @@ test "each card has its own budget, and the worst decides the exit code" with sc
   })
 }
 
+test "the cards that take the most writes pass with the default budget" with scenarios {
+  with_tool(() => {
+    scenarios.write_file("six.json", `{"mapping": "page", "block_kib": 6144}`)
+    scenarios.write_file("eight.json", `{"mapping": "page", "block_kib": 8192, "seed": 961}`)
+    scenarios.write_file("h.json", "\{{usual_hybrid}}")
+    stdout = """
+      card        verdict  matches     mapping  block  open      quickest  writes
+      six.json    SAME     six.json    page     6 MiB  no limit  0.400 ms  3791
+      eight.json  SAME     eight.json  page     8 MiB  no limit  0.400 ms  6155
+      h.json      SAME     h.json      hybrid   4 MiB  4         0.407 ms  110
+      Lot of 3: 3 same, 0 different, 0 undecided, 0 damaged
+
+      """
+
+    expect run_command("six.json eight.json h.json -a six.json -a eight.json -a h.json --lot")
+      == CommandResult { stdout }
+  })
+}
+
+test "a card that needs more than its budget gets just that, and is undecided" with scenarios {
+  with_tool(() => {
+    (members, options, writes) = each(
+      (`"block_kib": 6144`, "--budget 3000", 3000),
+      (`"block_kib": 8192, "timing": {"stall_percent": 50}`, "", 8000),
+    )
+
+    scenarios.write_file("card", "\{\"mapping\": \"page\", {members}}")
+    stdout = """
+      card  verdict    matches  mapping  block    open      quickest  writes
+      card  UNDECIDED  -        page     unknown  no limit  0.400 ms  {writes}
+      Lot of 1: 0 same, 0 different, 1 undecided, 0 damaged
+
+      """
+
+    expect run_command("card -a card --lot {options}") == CommandResult { exit_code: 3, stdout }
+  })
+}
+
 // With 100 writes, the approved card is undecided, and the other two are already different.
 test "a different card decides the exit code, wherever it comes" with scenarios {
   with_tool(() => {
