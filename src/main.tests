@@ -125,6 +125,44 @@ test "a card that needs more than its budget gets just that, and is undecided" w
   })
 }
 
+fn members_of(hidden: Layout) -> Text {
+  limit = if hidden.open_limit is some(blocks) { ", \"open_blocks\": {blocks}" } else { "" }
+  "\"mapping\": \"{hidden.mapping.name}\", "
+    + "\"block_kib\": {hidden.block_pages * card.page_kib}{limit}"
+}
+
+// The card has the default noise, and the run has the default budget.
+fn passes_by_default(hidden: Layout, seed: Int, protected_mib: Int) -> Bool {
+  scenarios.write_file("card", "\{{members_of(hidden)}, \"seed\": {seed}}")
+  run_command("card -a card --lot --protect {protected_mib}").exit_code == 0
+}
+
+test "with the default budget and noise, a card of every layout passes" with scenarios {
+  set_time_limit(120s)
+  with_tool(() => {
+    var undecided = List<Layout>()
+    for seed, hidden in layout.layouts {
+      if not passes_by_default(hidden, seed, 0) { undecided.push(hidden) }
+    }
+
+    expect undecided == []
+  })
+}
+
+type RoomyFence = Int where 0 <= it <= 736
+
+// A card with open blocks takes a few hundred writes at most, so these are the ones at risk.
+test "so does each page-mapped one, whatever its seed and however much is protected" (
+  seed: Int,
+  protected: RoomyFence,
+) with scenarios {
+  set_time_limit(120s)
+  with_tool(() => {
+    page_mapped = layout.layouts.filter(hidden => hidden.mapping is :page)
+    expect page_mapped.filter(hidden => not passes_by_default(hidden, seed, protected)) == []
+  })
+}
+
 // With 100 writes, the approved card is undecided, and the other two are already different.
 test "a different card decides the exit code, wherever it comes" with scenarios {
   with_tool(() => {
