@@ -13,7 +13,9 @@
 7. A baseline is saved only if every sample would pass against it. It holds only what was measured, and never replaces a file.
 8. The table, the reports and the exit code always give a card the same verdict.
 9. No page in the part that `--protect` names is ever written.
-10. Without `--protect`, or with `--protect 0`, every card gets the same writes and the same report as before there was such an option.
+10. Without `--protect`, or with `--protect 0`, every card gets the same writes and the same report as before there was such an option, given the same `--budget`.
+11. With the default budget and noise, a card of any layout is identified, short of a rare fluke.
+12. Given the same `--budget`, every card that's probed gets the same writes and the same verdict as in earlier versions.
 
 ## Other rules that a user would notice
 - A budget below 48 isn't spent at all, since fewer writes can't show anything.

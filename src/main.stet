@@ -18,7 +18,7 @@ data Options {
   cards: CardFiles,           // JSON files that describe the cards to simulate
   approved: List<cli.File>,   // a card or a baseline that they may match
   save: cli.File?,            // save what they have in common as a baseline, in a new file
-  budget: Size = 3000,        // the most page writes that each card may get
+  budget: Size = 8000,        // the most page writes that each card may get
   protect: ProtectedMib = 0,  // write nothing to this many MiB at the start of each card
   verbose: Bool,              // also list every write and its time
   lot: Bool,                  // print one table of verdicts in place of the reports

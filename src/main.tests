@@ -83,7 +83,7 @@ test "each card has its own budget, and the worst decides the exit code" with sc
   with_tool(() => {
     result = run_command("page hybrid -b 150")
     expect result.exit_code == 3 and result.stdout.starts_with("Card page\n")
-    expect result.stdout.ends_with("\n\n" + hybrid_report.replace("3000", "150"))
+    expect result.stdout.ends_with("\n\n" + hybrid_report.replace("8000", "150"))
   })
 }
 

@@ -2,7 +2,7 @@ Card hybrid
   mapping style     hybrid
   block size        4 MiB
   open-block limit  4
-  writes            110 of a budget of 3000
+  writes            110 of a budget of 8000
   contents          as they were (88 pages read back)
 
 Evidence (slow is over 0.814 ms)
