@@ -512,6 +512,46 @@ test "protecting nothing is the same as leaving the option out" with scenarios {
   })
 }
 
+const pull_warning = "flashprobe: don't pull a card while it's probed, "
+  + "since it may rewrite its protected part by itself\n"
+
+// This card arrives with its first block open, and merges it during the second write.
+test "a run with a protected part warns that a card isn't safe to pull" with scenarios {
+  with_tool(() => {
+    scenarios.write_file("a.json", "\{{usual_hybrid}, \"seed\": 12}")
+    result = run_command("a.json --protect 8")
+    expect result.exit_code == 0 and result.stderr == pull_warning
+    expect result.stdout.starts_with("""
+      Card a.json
+        mapping style     hybrid
+        block size        4 MiB
+        open-block limit  4
+        writes            104 of a budget of 8000
+        contents          as they were (83 pages read back)
+        protected         the first 8 MiB
+
+      Evidence (slow is over 0.804 ms)
+      """)
+  })
+}
+
+test "a lot is warned of once, even in the least room" with scenarios {
+  with_tool(() => {
+    scenarios.write_file("a.json", "\{{usual_hybrid}}")
+    scenarios.write_file("b.json", "\{{usual_hybrid}, \"seed\": 12}")
+    stdout = """
+      card    verdict  matches  mapping  block  open  quickest  writes
+      a.json  SAME     a.json   hybrid   4 MiB  4     0.407 ms  378
+      b.json  SAME     a.json   hybrid   4 MiB  4     0.402 ms  285
+      Lot of 2: 2 same, 0 different, 0 undecided, 0 damaged
+
+      """
+
+    expect run_command("a.json b.json --approved a.json --lot --protect 736")
+      == CommandResult { stdout, stderr: pull_warning }
+  })
+}
+
 test "only a whole number of MiB up to 1023 can be protected" with scenarios {
   with_tool(() => {
     result =
