@@ -148,6 +148,9 @@ fn run(options: Options) -> Status {
   // Every card's protected part is just what was asked for. Both sides are in KiB.
   claim before probe.probe(_, first_page) { first_page * 16 == options.protect * 1024 }
 
+  // If part of a card is protected, the warning comes before the card gets any write.
+  claim before SimulatedCard.write(_, _, _) { options.protect == 0 or io.print_error returned _ }
+
   // Each card is probed once, and judged against every approved file.
   claim if succeeds { probe.probe.calls.size == options.cards.size }
   claim if succeeds { status_of.calls.size == options.cards.size }

@@ -552,6 +552,24 @@ test "a lot is warned of once, even in the least room" with scenarios {
   })
 }
 
+test "a run warns exactly if it writes to a card that has a protected part" with scenarios {
+  with_tool(() => {
+    mib = each(0, 1, 736, 737)
+    command = "hybrid block --protect {mib} --budget {each(0, 47, 48)}"
+    is_written = not run_command(command).stdout.contains(" 0 of a budget")
+    result = run_command("{command} {each("", "-v", "-a hybrid --lot", "--save gold")}")
+    expect result.stderr == if mib > 0 and is_written { pull_warning } else { "" }
+  })
+}
+
+test "a run that's refused doesn't warn" with scenarios {
+  with_tool(() => {
+    mistake = each("odd", "missing", "-a page -a odd", "--save page", "--lot", "--budget -1")
+    result = run_command("hybrid --protect 8 {mistake}")
+    expect result.exit_code == 2 and result.stdout == "" and not result.stderr.contains("pull")
+  })
+}
+
 test "only a whole number of MiB up to 1023 can be protected" with scenarios {
   with_tool(() => {
     result =
