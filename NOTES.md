@@ -16,6 +16,7 @@
 10. Without `--protect`, or with `--protect 0`, every card gets the same writes and the same report as before there was such an option, given the same `--budget`.
 11. With the default budget and noise, a card of any layout is identified, short of a rare fluke.
 12. Given the same `--budget`, every card that's probed gets the same writes and the same verdict as in earlier versions.
+13. No card is written to in a run with a protected part until I've been warned, if standard error can be written.
 
 ## Other rules that a user would notice
 - A budget below 48 isn't spent at all, since fewer writes can't show anything.

@@ -49,6 +49,10 @@ table Status | exit_code: u8 {
 
 const trouble_code: u8 = 2
 
+// Writes elsewhere can make a card merge a block that it arrived with open, wherever that is.
+const protect_warning = "flashprobe: don't pull a card while it's probed, "
+  + "since it may rewrite its protected part by itself"
+
 type Trouble { message: Text }
 
 fn load<T: Owned>(file: cli.File, parse: fn([u8]) -> T fails card_file.Invalid) -> T {
@@ -151,6 +155,15 @@ fn run(options: Options) -> Status {
   // If part of a card is protected, the warning comes before the card gets any write.
   claim before SimulatedCard.write(_, _, _) { options.protect == 0 or io.print_error returned _ }
 
+  // It comes just once, when every file has been read, and only if a card will be written to.
+  claim io.print_error.calls.size <= 1
+  claim before io.print_error(_) {
+    options.protect > 0
+      and probe.is_possible(options.budget, options.protect * card.pages_per_mib)
+      and load_card.calls.size == options.cards.size
+      and load_approved.calls.size == options.approved.size
+  }
+
   // Each card is probed once, and judged against every approved file.
   claim if succeeds { probe.probe.calls.size == options.cards.size }
   claim if succeeds { status_of.calls.size == options.cards.size }
@@ -199,12 +212,16 @@ fn run(options: Options) -> Status {
   descriptions = options.cards.map(file => load_card(file))
   approved = options.approved.map(file => load_approved(file))
 
+  first_page = options.protect * card.pages_per_mib
+  will_probe = probe.is_possible(options.budget, first_page)
+  if will_probe and options.protect > 0 { io.print_error(protect_warning) }
+
   var worst = Status.settled, lot = List<report.LotRow>(), samples = List<Measured>()
   for at, description in descriptions {
     invariant if at == 0 { worst is :settled } else { status_of returned worst }
 
     outcome = with Card = SimulatedCard(description.hidden, description.timing, description.seed) {
-      probe.probe(options.budget, options.protect * card.pages_per_mib)
+      probe.probe(options.budget, first_page)
     }
 
     name = options.cards[at].text()

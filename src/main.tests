@@ -674,7 +674,7 @@ test "a lot of page-mapped cards can be protected" with scenarios {
       """
 
     expect run_command("p.json q.json --protect 8 --budget 200 --approved gold.json --lot")
-      == CommandResult { exit_code: 1, stdout }
+      == CommandResult { exit_code: 1, stdout, stderr: pull_warning }
   })
 }
 
@@ -699,7 +699,7 @@ test "a protected part that ends inside a block doesn't move the edges" with sce
       """
 
     expect run_command("a.json b.json c.json --approved gold.json --lot --protect 1")
-      == CommandResult { exit_code: 1, stdout }
+      == CommandResult { exit_code: 1, stdout, stderr: pull_warning }
   })
 }
 
@@ -719,7 +719,7 @@ test "nor does one that's longer than the first region" with scenarios {
       """
 
     expect run_command("a.json b.json c.json --approved gold.json --lot --protect 50")
-      == CommandResult { exit_code: 1, stdout }
+      == CommandResult { exit_code: 1, stdout, stderr: pull_warning }
   })
 }
 

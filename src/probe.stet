@@ -17,12 +17,19 @@ spec fn is_log_of(measurements: [Measurement], calls: [CallOf<Card.write>]) -> B
   }
 }
 
+// Too few writes can't show anything. In too little room, a card could keep every region open, and
+// the patterns would mislead.
+pub fn is_possible(budget: Size, first_page: Page) -> Bool {
+  budget >= planner.opening_writes and regions.has_room(first_page)
+}
+
 // Each write puts back the bytes that its page held at the start, so a sound card has its original
 // contents at every moment, and no part of the budget has to be held back for restoring them. The
 // pages before `first_page` are protected.
 pub fn probe(budget: Size, first_page: Page = 0) -> Outcome uses Card {
   claim Card.write.calls.size <= budget
   claim result.writes == Card.write.calls.size
+  claim (Card.write called) == is_possible(budget, first_page)
 
   // No write of any kind goes to a protected page.
   claim before Card.write(page, _) { page >= first_page }
@@ -55,14 +62,13 @@ pub fn probe(budget: Size, first_page: Page = 0) -> Outcome uses Card {
     every Card.write(page, bytes) returned _ { checked.get(page) == bytes }
   }
 
-  // In too little room, a card could keep every region open, and the patterns would mislead.
   var seen = Evidence(), originals = Map<Page, List<u8>>(), writes = 0
-  if not regions.has_room(first_page) {
+  if not is_possible(budget, first_page) {
     return Outcome { seen, writes, pages_written: 0, damaged_pages: find_damage(originals) }
   }
 
   var plan = Planner(first_page)
-  while budget >= planner.opening_writes and writes < budget {
+  while writes < budget {
     invariant every kept, bytes in originals {
       any Card.read(source) returned held { source == kept and held == bytes }
     }
@@ -80,6 +86,8 @@ pub fn probe(budget: Size, first_page: Page = 0) -> Outcome uses Card {
 
   // A faulty card may have garbled a write. Each such page gets one more, if the budget allows.
   for page, original in originals {
+    invariant every Card.write(target, bytes) returned _ { originals.get(target) == bytes }
+
     if writes < budget and Card.read(page) != original {
       _ = Card.write(page, original)
       writes += 1

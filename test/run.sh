@@ -46,6 +46,20 @@ awk '$1 ~ /^[0-9]+$/ { listed++; if ($2 < 736 * 64) exit 1 } END { if (!listed) 
 expect_exit 3 "$PROGRAM" hardest.json --budget 72057594037927936 --protect 1023
 expect_text out 'protected         the first 1023 MiB'
 
+# The warning comes before any report, and a run goes on without it if standard error is full,
+# closed, or a pipe that nobody reads.
+expect_exit 0 "$PROGRAM" card.json --protect 8
+expect_text err "don't pull a card"
+"$PROGRAM" card.json --protect 8 > both 2>&1
+cat err out | cmp - both
+mkfifo unread
+exec 3<> unread 4> unread 3<&-
+for redirect in '2> /dev/full' '2>&-' '2>&4'; do
+  eval '"$PROGRAM" card.json --protect 8 > unwarned' "$redirect"
+  cmp out unwarned
+done
+exec 4>&-
+
 # The longest times make a baseline that reads back, and it can be saved in another folder.
 mkdir saved
 expect_exit 0 "$PROGRAM" hardest.json --budget 100000 --save saved/gold.json
