@@ -651,6 +651,28 @@ test "a card with too little left to probe is undecided, and the report says why
   })
 }
 
+test "a lot that wasn't probed says why, and gives the budget first" with scenarios {
+  with_tool(() => {
+    (options, need) = each(
+      ("--protect 737", "288 MiB that isn't protected"),
+      ("--budget 47", "48 writes"),
+      ("--protect 737 --budget 47", "48 writes"),
+    )
+
+    stdout = """
+      card    verdict    matches  mapping  block    open     quickest  writes
+      hybrid  UNDECIDED  -        unknown  unknown  unknown  unknown   0
+      block   UNDECIDED  -        unknown  unknown  unknown  unknown   0
+      Lot of 2: 0 same, 0 different, 2 undecided, 0 damaged
+      No card was probed, since probing takes at least {need}.
+
+      """
+
+    expect run_command("hybrid block --approved hybrid --lot {options}")
+      == CommandResult { exit_code: 3, stdout }
+  })
+}
+
 test "a baseline doesn't depend on what was protected" with scenarios {
   with_tool(() => {
     write_quiet_card("card", usual_hybrid, 400)
