@@ -673,6 +673,23 @@ test "a lot that wasn't probed says why, and gives the budget first" with scenar
   })
 }
 
+test "a lot gives a reason exactly if its cards got no writes, and it's the report's reason"
+    with scenarios {
+  with_tool(() => {
+    command = "hybrid -a hybrid --protect {each(0, 8, 736, 737, 1023)} -b {each(0, 47, 48, 8000)}"
+    table = run_command("{command} --lot").stdout.lines()
+    (row, after_tally) = (table[1], table[3..])
+    if row.ends_with(" 0") {
+      (_, some(reason)) = run_command(command).stdout.trim_end().cut_text("None, since ")
+        else panic("the report gives no reason")
+
+      expect after_tally == ["No card was probed, since {reason}"]
+    } else {
+      expect after_tally.is_empty()
+    }
+  })
+}
+
 test "a baseline doesn't depend on what was protected" with scenarios {
   with_tool(() => {
     write_quiet_card("card", usual_hybrid, 400)
