@@ -1,7 +1,7 @@
 # Notes
 
 ## Open questions about the spec
-- **What should happen if `--protect` leaves too little of the card?** The ticket allows up to 1023 MiB, but the patterns need 288 MiB: 17 regions that can't share a block of 16 MiB, one of them two blocks wide. In less, a card could keep every region open and be misjudged, against rules 4 and 5. So above `--protect 736` a card gets no writes, every property is unknown, the evidence says why, and the exit code is 3. Finding some properties in less room would take new patterns.
+None.
 
 ## Rules that must always hold
 1. A card never gets more writes than my budget allows.
@@ -13,7 +13,7 @@
 7. A baseline is saved only if every sample would pass against it. It holds only what was measured, and never replaces a file.
 8. The table, the reports and the exit code always give a card the same verdict.
 9. No page in the part that `--protect` names is ever written.
-10. Without `--protect`, or with `--protect 0`, every card gets the same writes and the same report as before there was such an option, given the same `--budget`.
+10. Without `--protect`, or with `--protect 0`, every card gets the same writes and the same report as before there was such an option, given the same `--budget`. The one exception is that `--lot` says why if nothing was probed.
 11. With the default budget and noise, a card of any layout is identified, short of a rare fluke.
 12. Given the same `--budget`, every card that's probed gets the same writes and the same verdict as in earlier versions.
 13. No card is written to in a run with a protected part until I've been warned, if standard error can be written.
@@ -35,6 +35,7 @@
 - Anything at the name given to `--save` counts as existing, even a folder or a broken link. If it appears during the probing, it's kept, and the run exits with 2.
 
 ### Decided by the owner
+- **Above `--protect 736`, a card isn't probed.** The patterns need 288 MiB: 17 regions that can't share a block of 16 MiB, one of them two blocks wide. In less, a card could keep every region open and be misjudged, against rules 4 and 5. So every property is unknown, the evidence or the lot's last line says why, and the exit code is 3.
 - **A damaged card's report says `Overall: DAMAGED`** after its comparisons, even if there's only one, so that it agrees with the table and the exit code.
 - **A wrong answer is rare, and not impossible,** since a stall can look just like an erase. A layout is dropped at odds of a hundred million to one, and a run makes several such comparisons.
 - **The contents needn't survive a faulty card.** A run reads back only the pages that it wrote, and keeps no writes in reserve. If a card spoiled some other page, the report would still say "as they were", and a page that's garbled when the budget is spent is reported but not restored.

@@ -238,7 +238,11 @@ fn run(options: Options) -> Status {
     if options.save is not none { samples.push(measured) }
   }
 
-  if options.lot { print(report.lot_table(lot)) }
+  if options.lot {
+    print(report.lot_table(lot))
+    if not will_probe { print(report.unprobed_line(options.budget)) }
+  }
+
   if options.save is some(file) { save_baseline(file, samples) } else { worst }
 }
 

@@ -154,6 +154,10 @@ fn unmet_need(budget: Size) -> Text {
   "{regions.min_free_pages / card.pages_per_mib} MiB that isn't protected"
 }
 
+pub fn unprobed_line(budget: Size) -> Text {
+  "No card was probed, since probing takes at least {unmet_need(budget)}.\n"
+}
+
 pub fn evidence_section(seen: Evidence, budget: Size) -> Text {
   fast_limit = seen.fast_limit
     else return section("Evidence", "None, since probing takes at least {unmet_need(budget)}.")
