@@ -484,6 +484,13 @@ test "a file that exists is refused before any card is probed" with scenarios {
   })
 }
 
+test "a file in a missing folder is refused before any card is probed" with scenarios {
+  with_tool(() => {
+    stderr = "flashprobe: missing/gold.json: no such file or folder\n"
+    expect run_command("hybrid --save missing/gold.json") == CommandResult { exit_code: 2, stderr }
+  })
+}
+
 test "a baseline that can't be written isn't reported as saved" with scenarios {
   with_tool(() => {
     scenarios.main_host().edit_disk(disk => disk.free_bytes = 20)
