@@ -1,4 +1,5 @@
 // These tests run the real main on a simulated machine.
+import file_details
 import sim
 import server/scenarios { CommandResult, run_command, start_command }
 import ./approval { Standard }
@@ -488,6 +489,40 @@ test "a file in a missing folder is refused before any card is probed" with scen
   with_tool(() => {
     stderr = "flashprobe: missing/gold.json: no such file or folder\n"
     expect run_command("hybrid --save missing/gold.json") == CommandResult { exit_code: 2, stderr }
+  })
+}
+
+// Gives the machine a folder, a link to it, a link to a file, and a link that leads nowhere.
+fn make_places() {
+  scenarios.main_host().run_function(() => {
+    io.make_folders("folder")
+    file_details.make_symlink("folder", "to-folder")
+    file_details.make_symlink("page", "to-file")
+    file_details.make_symlink("nowhere", "broken")
+  })
+}
+
+fn can_save(name: Str) -> Bool {
+  scenarios.main_host().run_function(() => {
+    io.save_new(system.any_path(name), "") catch _ { return false }
+    true
+  })
+}
+
+test "on a sound disk, samples are probed exactly if the name can be saved to" with scenarios {
+  set_time_limit(120s)
+  with_tool(() => {
+    make_places()
+    place = each("folder", "to-folder", "missing", "page", "to-file", "broken")
+    name = place + each("/gold", "/./gold", "/../gold", "/more/gold", "/gold/", "/", "/.")
+    result = run_command("hybrid --save {name}")
+    if result.exit_code == 0 {
+      expect result.stdout == hybrid_report + "\nSaved the baseline to {name}\n"
+    } else {
+      expect result.exit_code == 2 and result.stdout == ""
+      expect result.stderr.starts_with("flashprobe: {name}: ")
+      expect not can_save(name)
+    }
   })
 }
 
