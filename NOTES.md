@@ -33,6 +33,7 @@ None.
 - `quickest_us` can't be null. It may be any whole number from 1 that fits in 64 signed bits.
 - Samples differ in a property only if it was found for both. If it's unknown for one, the reason given is that a property is unknown, even if the other's value was ruled out.
 - Anything at the name given to `--save` counts as existing, even a folder or a broken link. If it appears during the probing, it's kept, and the run exits with 2.
+- A `--save` name that ends in a slash is refused before probing, since it can only name a folder. So is one whose folder can't be reached for any other reason, such as a loop of links.
 
 ### Decided by the owner
 - **Above `--protect 736`, a card isn't probed.** The patterns need 288 MiB: 17 regions that can't share a block of 16 MiB, one of them two blocks wide. In less, a card could keep every region open and be misjudged, against rules 4 and 5. So every property is unknown, the evidence or the lot's last line says why, and the exit code is 3.

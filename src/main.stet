@@ -3,6 +3,7 @@
 import cli
 import io
 import system
+import unix { FileInfo }
 import ./approval { Approved, Measured }
 import ./baseline { Decision }
 import ./card { Card }
@@ -112,9 +113,17 @@ fn print(text: Str) {
   }
 }
 
-fn refuse_existing(file: cli.File) {
-  exists = io.exists(file.path()) catch e { fail Trouble { message: "{e.unquoted()}" } }
-  if exists { fail Trouble { message: "{file.text()}: already exists" } }
+// A baseline needs a free name, in a folder that's there.
+fn check_save_name(file: cli.File) {
+  name = file.text()
+  exists = io.exists(file.path()) catch e { fail Trouble { message: "{name}: {e.reason}" } }
+  if exists { fail Trouble { message: "{name}: already exists" } }
+  if name.ends_with("/") { fail Trouble { message: "{name}: no such folder" } }
+
+  // The limits list the file and not its folder, so they allow this, and would deny an `io.stat`.
+  if FileInfo.open_parent(file.path(), :read) is :failed(reason) {
+    fail Trouble { message: "{name}: {reason}" }
+  }
 }
 
 table status_after(decision: Decision) -> Status {
@@ -188,7 +197,9 @@ fn run(options: Options) -> Status {
     }
   }
 
-  claim before probe.probe(_, _) { options.save is none or io.exists returned false }
+  claim before probe.probe(_, _) {
+    options.save is none or (io.exists returned false and FileInfo.open_parent returned :ok(_))
+  }
 
   // A baseline is made from every card that was probed, and from nothing else.
   claim before baseline.decide(samples) {
@@ -208,7 +219,7 @@ fn run(options: Options) -> Status {
   }
 
   // A mistake in any file stops the run before a card is written to.
-  if options.save is some(file) { refuse_existing(file) }
+  if options.save is some(file) { check_save_name(file) }
   descriptions = options.cards.map(file => load_card(file))
   approved = options.approved.map(file => load_approved(file))
 

@@ -526,10 +526,19 @@ test "on a sound disk, samples are probed exactly if the name can be saved to" w
   })
 }
 
+test "a folder that can be written to needn't be readable" with scenarios {
+  with_tool(() => {
+    make_places()
+    scenarios.main_host().run_function(() => file_details.chmod("folder", 0o300))
+    expect run_command("hybrid --save folder/gold").exit_code == 0
+  })
+}
+
 test "a baseline that can't be written isn't reported as saved" with scenarios {
   with_tool(() => {
+    make_places()
     scenarios.main_host().edit_disk(disk => disk.free_bytes = 20)
-    name = each("gold", "missing/gold")
+    name = each("gold", "folder/gold")
     result = run_command("hybrid --save {name}")
     expect result.exit_code == 2 and result.stdout == hybrid_report
     expect result.stderr.starts_with("flashprobe: the baseline couldn't be saved: ")

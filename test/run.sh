@@ -76,8 +76,23 @@ for name in saved/gold.json saved link; do
 done
 [ ! -e nowhere ]
 
-expect_exit 2 "$PROGRAM" card.json --save missing/gold.json
-expect_text err "the baseline couldn't be saved"
+# A name whose folder isn't one is refused before any probing, and nothing is created.
+ln -s loop loop
+before=$(ls -AR)
+for name in missing/gold.json missing/./gold.json missing/../gold.json missing/ \
+  card.json/gold.json link/gold.json loop/./gold.json "$PWD/missing/gold.json"; do
+  expect_exit 2 "$PROGRAM" card.json --save "$name" --protect 8
+  expect_text err "flashprobe: $name: "
+  [ ! -s out ]
+  [ "$(wc -l < err)" -eq 1 ]
+done
+[ "$(ls -AR)" = "$before" ]
+
+# A link to a folder is as good as the folder, which needn't be under the working one.
+mkdir inner
+ln -s ../saved inner/linked
+(cd inner && expect_exit 0 "$PROGRAM" ../card.json --save linked/second.json)
+[ -s saved/second.json ]
 
 # A delivery ten times the usual size.
 expect_exit 0 "$PROGRAM" $(yes card.json | head -n 500) -a saved/gold.json -a card.json --lot
