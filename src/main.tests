@@ -244,6 +244,18 @@ test "a card with the approved layout differs if it's over twice as slow or as q
   })
 }
 
+test "slower erases and worse stalls show in the evidence, and not in the verdict" with scenarios {
+  with_tool(() => {
+    timing = `"timing": {"erase_us": 3000000, "stall_percent": 50, "stall_us": 5000000}`
+    scenarios.write_file("sluggish", "\{{usual_hybrid}, {timing}}")
+    expect run_command("hybrid --save gold").exit_code == 0
+    result = run_command("sluggish --approved gold")
+    expect result.exit_code == 0 and result.stdout.contains("Compared with gold: SAME\n")
+    expect result.stdout.contains("a new region                  131   131  6298.113 ms")
+    expect result.stdout.ends_with("leaves 23 slow writes unexplained, as noise.\n")
+  })
+}
+
 test "a card that got no writes has no speed to compare" with scenarios {
   with_tool(() => {
     write_approved("gold", usual_hybrid, 400)
