@@ -13,7 +13,7 @@ None.
 7. A baseline is saved only if every sample would pass against it. It holds only what was measured, and never replaces a file.
 8. The table, the reports and the exit code always give a card the same verdict.
 9. No page in the part that `--protect` names is ever written.
-10. Without `--protect`, or with `--protect 0`, every card gets the same writes and the same report as before there was such an option, given the same `--budget`. The one exception is that `--lot` says why if nothing was probed.
+10. Without `--protect`, or with `--protect 0`, every card gets the same writes and the same report as before there was such an option, given the same `--budget`. The only exceptions are that `--lot` says why if nothing was probed, and that a `--save` name with no folder to go in is refused before probing.
 11. With the default budget and noise, a card of any layout is identified, short of a rare fluke.
 12. Given the same `--budget`, every card that's probed gets the same writes and the same verdict as in earlier versions.
 13. No card is written to in a run with a protected part until I've been warned, if standard error can be written.
