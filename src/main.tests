@@ -5,6 +5,7 @@ import server/scenarios { CommandResult, run_command, start_command }
 import ./approval { Standard }
 import ./card { Micros, Page }
 import ./evidence { Evidence, Measurement }
+import ./fixtures { ProtectedMibWithRoom, SizeIndex, modest_budget }
 import ./layout { Layout }
 import ./regions { Write }
 import ./sim/simulated { Timing }
@@ -50,7 +51,7 @@ test "a page-mapped card's block size is shown by how often it erases" with scen
 test "a block size that was found with no erase to show for it still has evidence" with scenarios {
   with_tool(() => {
     members = `"mapping": "page", "block_kib": 16384`
-    result = compare_with_itself(members, 0, 1, 3000)
+    result = compare_with_itself(members, 0, 1, modest_budget)
     expect result.exit_code == 0 and not result.stdout.contains("One write in every")
     expect result.stdout.contains(
       "A page-mapped card with blocks under 16 MiB would have erased at one of the fast writes.\n"
@@ -110,7 +111,7 @@ test "the cards that take the most writes pass with the default budget" with sce
 test "a card that needs more than its budget gets just that, and is undecided" with scenarios {
   with_tool(() => {
     (members, options, writes) = each(
-      (`"block_kib": 6144`, "--budget 3000", 3000),
+      (`"block_kib": 6144`, "--budget {modest_budget}", modest_budget),
       (`"block_kib": 8192, "timing": {"stall_percent": 50}`, "", 8000),
     )
 
@@ -150,12 +151,10 @@ test "with the default budget and noise, a card of every layout passes" with sce
   })
 }
 
-type RoomyFence = Int where 0 <= it <= 736
-
 // A card with open blocks takes a few hundred writes at most, so these are the ones at risk.
 test "so does each page-mapped one, whatever its seed and however much is protected" (
   seed: Int,
-  protected: RoomyFence,
+  protected: ProtectedMibWithRoom,
 ) with scenarios {
   set_time_limit(120s)
   with_tool(() => {
@@ -396,7 +395,7 @@ test "the table, the report and the exit code give a card the same verdict" with
     write_approved("gold", usual_hybrid, 400)
     write_approved("slow", usual_hybrid, 2000)
     approved = each("-a gold", "-a slow", "-a slow -a page", "-a block -a gold -a hybrid")
-    command = "{each("hybrid", "page")} {approved} -b {each(0, 80, 3000)}"
+    command = "{each("hybrid", "page")} {approved} -b {each(0, 80, modest_budget)}"
     (reported, tabled) = (run_command(command), run_command("{command} --lot"))
     cells = tabled.stdout.lines()[1].words().list()
     expect tabled.exit_code == reported.exit_code
@@ -702,7 +701,7 @@ test "the protected part is shown before any comparison" with scenarios {
 
 test "a card with too little left to probe is undecided, and the report says why" with scenarios {
   with_tool(() => {
-    (mib, budget) = (each(737, 1023), each(48, 3000))
+    (mib, budget) = (each(737, 1023), each(48, modest_budget))
     stdout = unprobed_summary("hybrid", budget, mib)
       + "Evidence\n  None, since probing takes at least 288 MiB that isn't protected.\n"
 
@@ -757,8 +756,8 @@ test "a baseline doesn't depend on what was protected" with scenarios {
   with_tool(() => {
     write_quiet_card("card", usual_hybrid, 400)
     expect run_command("card --save whole").exit_code == 0
-    expect run_command("card --save fenced --protect {each(8, 736)}").exit_code == 0
-    expect scenarios.read_file("fenced") == scenarios.read_file("whole")
+    expect run_command("card --save protected --protect {each(8, 736)}").exit_code == 0
+    expect scenarios.read_file("protected") == scenarios.read_file("whole")
   })
 }
 
@@ -830,7 +829,8 @@ const small_hybrid = `"mapping": "hybrid", "block_kib": 128, "open_blocks": 4`
 // With these seeds, all 28 of the calibration's writes stall.
 test "a card whose opening stalled isn't taken for another" with scenarios {
   with_tool(() => {
-    result = compare_with_itself(small_hybrid, 50, each(1_183_356_798, 1_004_048_852), 3000)
+    result =
+      compare_with_itself(small_hybrid, 50, each(1_183_356_798, 1_004_048_852), modest_budget)
     expect result.exit_code != 1 and not result.stdout.contains("mapping style     page")
   })
 }
@@ -886,7 +886,7 @@ test "the card that's probed has its file's seed and timing" with scenarios {
       stall_us: 20_000,
     }
 
-    outcome = with Card = SimulatedCard(hidden, timing, 5) { probe.probe(3000) }
+    outcome = with Card = SimulatedCard(hidden, timing, 5) { probe.probe(modest_budget) }
     expect run_command("own -v").stdout.ends_with(report.every_write(outcome.seen))
   })
 }
@@ -924,13 +924,17 @@ test "a damaged card's report doesn't leave SAME as its verdict" {
 }
 
 test "a card that wasn't restored is reported" {
-  var outcome = with Card = SimulatedCard(layout.layouts[0], Timing {}, 1) { probe.probe(3000) }
+  var outcome = with Card = SimulatedCard(layout.layouts[0], Timing {}, 1) {
+    probe.probe(modest_budget)
+  }
+
   expect status_of(Measured(outcome), []) == :settled
 
   outcome.damaged_pages = [7, 9]
   expect status_of(Measured(outcome), []) == :damaged
   expect status_of(Measured(outcome), [approving(layout.layouts[each(0, 1)])]).exit_code == 4
-  expect report.summary("a", outcome, 3000).ends_with("NOT RESTORED in these pages: 7, 9\n")
+  expect report.summary("a", outcome, modest_budget)
+    .ends_with("NOT RESTORED in these pages: 7, 9\n")
 
   table = report.lot_table([report.lot_row("a", outcome, [approving(layout.layouts[0])])]).lines()
   expect table[1].starts_with("a     DAMAGED  -        block    128 KiB  1 ")
@@ -950,7 +954,7 @@ ScriptedCard is Card {
 }
 
 fn probe_never_slow() -> Outcome {
-  with Card = ScriptedCard { times: [400] } { probe.probe(3000) }
+  with Card = ScriptedCard { times: [400] } { probe.probe(modest_budget) }
 }
 
 // The prober trusts that the card is a candidate, and stops when just one is left. See NOTES.md.
@@ -965,8 +969,8 @@ test "if no candidate fits, the card is undecided, and the report says why" {
   for _ in 0..1024 { outcome.seen.add(fast) }
   expect status_of(Measured(outcome), []) == :undecided
   expect status_of(Measured(outcome), [approving(layout.layouts[0])]) == :undecided
-  expect report.summary("a", outcome, 3000).count("unknown (no candidate fits)") == 3
-  expect report.evidence_section(outcome.seen, 3000)
+  expect report.summary("a", outcome, modest_budget).count("unknown (no candidate fits)") == 3
+  expect report.evidence_section(outcome.seen, modest_budget)
     .ends_with("Every candidate needed some write to be slow that was fast.\n")
 }
 
@@ -1008,7 +1012,6 @@ test "the table and the listing call a write slow from just over the limit" {
   }
 }
 
-type SizeIndex = Int where 0 <= it < 15
 type ShortBudget = Int where 48 <= it <= 1500
 
 // Whether the writes could be from a page-mapped card with blocks of this size.

@@ -2,15 +2,13 @@ import random { Rng }
 import sim
 import ./approval
 import ./card { Micros }
+import ./fixtures { ProtectedMibWithRoom, SizeIndex, ample_budget, mib }
 import ./layout { Layout, Mapping, OpenLimit }
 import ./sim/simulated { JitterPercent, SimulatedCard, StallPercent, Timing }
 
-const ample = 100_000
 const typical = Layout { mapping: :hybrid, block_pages: 256, open_limit: 4 }
 
 type LayoutIndex = Int where 0 <= it < 495
-
-const mib = 64  // pages
 
 fn probe_simulated(
   hidden: Layout,
@@ -29,7 +27,7 @@ fn read_page(edit simulated: SimulatedCard, page: Page) -> List<u8> {
 test "every layout is found, and one with open blocks takes few writes" {
   set_time_limit(120s)
   for seed, hidden in layout.layouts {
-    outcome = probe_simulated(hidden, Timing {}, seed, ample)
+    outcome = probe_simulated(hidden, Timing {}, seed, ample_budget)
     expect outcome.seen.fitting_layouts() == [hidden]
     expect outcome.writes
       <= if hidden.mapping is :page { 100 + 12 * hidden.block_pages } else { 200 }
@@ -54,7 +52,7 @@ test "whatever the noise and the budget, the true layout is never ruled out" (
 // Probes a card to the end. A smaller budget only cuts the same run short, so looking after each
 // write covers every budget.
 fn expect_never_misled(hidden: Layout, timing: Timing, seed: Int, first_page: Page = 0) {
-  outcome = probe_simulated(hidden, timing, seed, ample, first_page)
+  outcome = probe_simulated(hidden, timing, seed, ample_budget, first_page)
   expect outcome.seen.fitting_layouts() == [hidden]
 
   var seen = Evidence()
@@ -63,8 +61,6 @@ fn expect_never_misled(hidden: Layout, timing: Timing, seed: Int, first_page: Pa
     expect (hidden, index, seen.fitting_layouts().has(hidden)) == (hidden, index, true)
   }
 }
-
-type SizeIndex = Int where 0 <= it < 15
 
 // The mapping is drawn apart from the rest, since only 15 of the 495 layouts are page-mapped.
 fn drawn_layout(mapping: Mapping, size: SizeIndex, limit: OpenLimit) -> Layout {
@@ -97,15 +93,13 @@ test "that holds for the largest blocks, with the shortest and the longest times
   expect_never_misled(drawn_layout(each(Mapping.all), each(13, 14), 16), timing, 1)
 }
 
-type RoomyFence = Int where 0 <= it <= 736
-
 test "it also holds with up to 736 MiB protected" (
   mapping: Mapping,
   size: SizeIndex,
   limit: OpenLimit,
   timing: Timing,
   seed: Int,
-  protected: RoomyFence,
+  protected: ProtectedMibWithRoom,
 ) {
   set_time_limit(120s)
   expect_never_misled(drawn_layout(mapping, size, limit), timing, seed, protected * mib)
@@ -114,7 +108,7 @@ test "it also holds with up to 736 MiB protected" (
 test "in the least room, every layout is still found" {
   set_time_limit(120s)
   for seed, hidden in layout.layouts {
-    outcome = probe_simulated(hidden, Timing {}, seed, ample, 736 * mib)
+    outcome = probe_simulated(hidden, Timing {}, seed, ample_budget, 736 * mib)
     expect outcome.seen.fitting_layouts() == [hidden]
     expect hidden.mapping is :page or outcome.writes <= 500
   }
@@ -122,7 +116,7 @@ test "in the least room, every layout is still found" {
 
 test "in any less, nothing is written and every layout fits"
     with Card = SimulatedCard(typical, Timing {}, 1) {
-  outcome = probe(ample, each(737, 1023) * mib)
+  outcome = probe(ample_budget, each(737, 1023) * mib)
   expect Card.write never called
   expect outcome.writes == 0 and outcome.seen.fitting_layouts() == layout.layouts
 }
@@ -133,9 +127,9 @@ test "with up to 192 MiB protected, a quiet card gets the same patterns as with 
   set_time_limit(120s)
   quiet = Timing { jitter_percent: 0, stall_percent: 0 }
   whole = probe_simulated(layout.layouts[at], quiet, 1, 300).seen.measurements
-  fenced =
+  protected =
     probe_simulated(layout.layouts[at], quiet, 1, 300, Sim.below(193) * mib).seen.measurements
-  expect fenced.map(it => it.write.pattern) == whole.map(it => it.write.pattern)
+  expect protected.map(it => it.write.pattern) == whole.map(it => it.write.pattern)
 }
 
 test "a smaller budget makes the first writes of the same run" (
@@ -147,7 +141,7 @@ test "a smaller budget makes the first writes of the same run" (
 ) {
   set_time_limit(120s)
   hidden = drawn_layout(mapping, size, limit)
-  whole = probe_simulated(hidden, timing, seed, ample).seen.measurements
+  whole = probe_simulated(hidden, timing, seed, ample_budget).seen.measurements
   budget = planner.opening_writes + Sim.below(whole.size - planner.opening_writes + 1)
   expect probe_simulated(hidden, timing, seed, budget).seen.measurements == whole[..budget]
 }
@@ -169,7 +163,7 @@ test "the worst noise only costs more writes" {
   set_time_limit(120s)
   timing = Timing { erase_us: 1600, jitter_percent: 100, stall_percent: 50, stall_us: 1500 }
   for seed, hidden in layout.layouts {
-    expect probe_simulated(hidden, timing, seed, ample).seen.fitting_layouts() == [hidden]
+    expect probe_simulated(hidden, timing, seed, ample_budget).seen.fitting_layouts() == [hidden]
   }
 }
 
@@ -222,7 +216,9 @@ test "however much of the opening stalls, a card with open blocks is found in fe
 test "a card can be probed again, with the blocks that the last run left open" {
   hidden = Layout { mapping: each(:block, :hybrid), block_pages: 8, open_limit: each(1, 16) }
   with Card = SimulatedCard(hidden, Timing {}, 1) {
-    for _ in 0..3 { expect probe(ample).seen.fitting_layouts() == [hidden] }
+    for _ in 0..3 {
+      expect probe(ample_budget).seen.fitting_layouts() == [hidden]
+    }
   }
 }
 
@@ -243,7 +239,7 @@ test "the contents are the same afterward, wherever the budget runs out" {
 
   var probed = SimulatedCard(hidden, Timing {}, 1)
   var untouched = SimulatedCard(hidden, Timing {}, 1)
-  outcome = with Card = edit probed { probe(each(48, 61, ample)) }
+  outcome = with Card = edit probed { probe(each(48, 61, ample_budget)) }
   expect outcome.damaged_pages.is_empty()
 
   // A merge moves the pages around the one that was written, so those are compared too.
@@ -254,68 +250,71 @@ test "the contents are the same afterward, wherever the budget runs out" {
   }
 }
 
-// Garbles the first few writes to one page.
-type FaultyCard { sound: SimulatedCard, bad_page: Page, faults_left: Size }
+// Garbles one byte of each write to a bad page, until it has no faults left.
+type FaultyCard {
+  sound: SimulatedCard,
+  is_bad: fn(Page) -> Bool,
+  bad_byte: Size,
+  faults_left: Size,
+}
+
+fn FaultyCard.new(take is_bad: fn(Page) -> Bool, bad_byte: Size, faults: Size) -> FaultyCard {
+  FaultyCard { sound: SimulatedCard(typical, Timing {}, 1), is_bad, bad_byte, faults_left: faults }
+}
 
 FaultyCard is Card {
   fn read(edit self, page: Page) -> List<u8> { read_page(edit @sound, page) }
 
   fn write(edit self, page: Page, bytes: [u8]) -> Micros {
     var stored = copy bytes
-    if page == @bad_page and @faults_left > 0 {
+    if @is_bad(page) and @faults_left > 0 {
       @faults_left -= 1
-      stored[0] = ~stored[0]
+      stored[@bad_byte] = ~stored[@bad_byte]
     }
 
     with Card = edit @sound { Card.write(page, stored) }
   }
 }
 
-fn faulty(bad_page: Page, faults_left: Size) -> FaultyCard {
-  FaultyCard { sound: SimulatedCard(typical, Timing {}, 1), bad_page, faults_left }
-}
-
 // The calibration writes this page, and nothing else does, so only the final check can mend it.
 const written_once = 16 * 3072 + 7
 
-test "a page that the card garbles is restored" with Card = faulty(written_once, 1) {
+fn is_written_once(page: Page) -> Bool { page == written_once }
+
+fn one_bad_page(faults: Size) -> FaultyCard {
+  FaultyCard(is_written_once, bad_byte: 0, faults: faults)
+}
+
+test "a page that the card garbles is restored" with Card = one_bad_page(faults: 1) {
   original = Card.read(written_once)
-  outcome = probe(ample)
+  outcome = probe(ample_budget)
   expect outcome.writes == outcome.seen.measurements.size + 1
   expect outcome.damaged_pages.is_empty() and Card.read(written_once) == original
 }
 
 test "a page that can't be restored is reported" {
-  (faults, budget) = each((2, ample), (1, 48))
-  outcome = with Card = faulty(written_once, faults) { probe(budget) }
+  (faults, budget) = each((2, ample_budget), (1, 48))
+  outcome = with Card = one_bad_page(faults) { probe(budget) }
   expect outcome.damaged_pages == [written_once] and outcome.writes <= budget
 }
 
-// Garbles every write to a page at an odd address.
-type HalfBrokenCard { sound: SimulatedCard }
+fn is_odd(page: Page) -> Bool { page % 2 == 1 }
 
-HalfBrokenCard is Card {
-  fn read(edit self, page: Page) -> List<u8> { read_page(edit @sound, page) }
-
-  fn write(edit self, page: Page, bytes: [u8]) -> Micros {
-    var stored = copy bytes
-    if page % 2 == 1 { stored[card.page_bytes - 1] = ~stored[card.page_bytes - 1] }
-    with Card = edit @sound { Card.write(page, stored) }
-  }
+// Garbles the last byte of every write to a page at an odd address.
+fn half_broken() -> FaultyCard {
+  FaultyCard(is_odd, bad_byte: card.page_bytes - 1, faults: ample_budget)
 }
 
-test "every damaged page is listed, and no other"
-    with Card = HalfBrokenCard { sound: SimulatedCard(typical, Timing {}, 1) } {
-  outcome = probe(each(48, 115, ample))
+test "every damaged page is listed, and no other" with Card = half_broken() {
+  outcome = probe(each(48, 115, ample_budget))
   written = Set.of(outcome.seen.measurements.map(it => it.write.page)).keys()
   expect outcome.pages_written == written.size and outcome.damaged_pages.size > 1
   expect outcome.damaged_pages == written.filter(page => page % 2 == 1)
 }
 
-test "no write goes to a protected page, even to restore one"
-    with Card = HalfBrokenCard { sound: SimulatedCard(typical, Timing {}, 1) } {
+test "no write goes to a protected page, even to restore one" with Card = half_broken() {
   first_page = each(1, 48, 49, 192, 193, 736) * mib
-  outcome = probe(ample, first_page)
+  outcome = probe(ample_budget, first_page)
   expect outcome.writes > outcome.seen.measurements.size
   expect Card.write.calls.all(call => call.args.page >= first_page)
 }

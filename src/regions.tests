@@ -1,5 +1,6 @@
 import random
 import ./card { Card }
+import ./fixtures { mib }
 import ./layout { Layout }
 import ./sim/simulated { SimulatedCard, Timing }
 
@@ -18,8 +19,6 @@ test "a straddle writes both sides of the edge, and ends the rotation" {
   expect planned_pages([:new_region, :straddle(256), :come_back(1)])
     == [[0], [3327, 3328], [6144, 9216, 6145]]
 }
-
-const mib = 64  // pages
 
 expect has_room(736 * mib) and not has_room(736 * mib + 1)
 

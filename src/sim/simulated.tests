@@ -1,4 +1,5 @@
 import sim
+import ../fixtures { ample_budget }
 import ../probe
 
 const roomy = Layout { mapping: :page, block_pages: 1024, open_limit: none }
@@ -72,7 +73,7 @@ test "a probe leaves every page of every layout as it was" {
   for seed, hidden in layout.layouts {
     if hidden.block_pages != block_pages { continue }
     var simulated = SimulatedCard(hidden, Timing {}, seed)
-    outcome = with Card = edit simulated { probe.probe(100_000) }
+    outcome = with Card = edit simulated { probe.probe(ample_budget) }
     expect outcome.seen.fitting_layouts() == [hidden] and outcome.damaged_pages.is_empty()
     expect (hidden, changed_pages(simulated)) == (hidden, [])
   }
