@@ -1,11 +1,11 @@
+import ./fixtures { card_json, page_layout }
+
 fn problem(source: Str) -> Text {
   _ = parse(source) catch e { return e.message }
   "none"
 }
 
-fn with_timing(members: Str) -> Text {
-  `{"mapping": "page", "block_kib": 128, "timing": {` + members + "}}"
-}
+fn with_timing(members: Str) -> Text { card_json(page_layout(128), timing: members) }
 
 test "only the layout has to be given" {
   description = parse(`{"mapping": "hybrid", "block_kib": 1536, "open_blocks": 4}`)
@@ -16,11 +16,7 @@ test "only the layout has to be given" {
 
 // slow/sweep.sh reads a card and its approved layout alike, so it couldn't notice a slip here.
 test "every candidate's file is read as that layout" {
-  for hidden in layout.layouts {
-    limit = if hidden.open_limit is some(open) { `, "open_blocks": ` + "{open}" } else { "" }
-    members = "\"mapping\": \"{hidden.mapping.name}\", \"block_kib\": {hidden.block_pages * 16}"
-    expect parse("\{{members}{limit}}").hidden == hidden
-  }
+  for hidden in layout.layouts { expect parse(card_json(hidden)).hidden == hidden }
 }
 
 test "a layout that isn't a candidate is refused" {
@@ -45,9 +41,7 @@ test "a misspelled name isn't ignored" {
   expect problem(with_timing(`"stal_percent": 5`)).contains("stal_percent")
 }
 
-fn with_quickest(value: Str) -> Text {
-  `{"mapping": "page", "block_kib": 128, "quickest_us": ` + value + "}"
-}
+fn with_quickest(value: Str) -> Text { card_json(page_layout(128), quickest_us: value) }
 
 test "an approved file may have a quickest write, of any whole number from 1" {
   time = each(1, 400, Int.max_value())

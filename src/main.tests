@@ -1,11 +1,14 @@
 // These tests run the real main on a simulated machine.
 import file_details
 import sim
-import server/scenarios { CommandResult, run_command, start_command }
+import server/scenarios { CommandResult, read_file, run_command, start_command, write_file }
 import ./approval { Standard }
 import ./card { Micros, Page }
 import ./evidence { Evidence, Measurement }
-import ./fixtures { ProtectedMibWithRoom, SizeIndex, modest_budget }
+import ./fixtures {
+  ProtectedMibWithRoom, SizeIndex, block_layout, card_json, hybrid_layout, modest_budget,
+  page_layout, usual_hybrid,
+}
 import ./layout { Layout }
 import ./regions { Write }
 import ./sim/simulated { Timing }
@@ -17,9 +20,9 @@ fn with_tool(scene: fn()) {
     main,
     autostart: false,
     files: [
-      ("hybrid", `{"mapping": "hybrid", "block_kib": 4096, "open_blocks": 4}`),
-      ("block", `{"mapping": "block", "block_kib": 6144, "open_blocks": 4}`),
-      ("page", `{"mapping": "page", "block_kib": 512}`),
+      ("hybrid", card_json(usual_hybrid)),
+      ("block", card_json(block_layout(6144, 4))),
+      ("page", card_json(page_layout(512))),
       ("odd", `{"mapping": "block", "block_kib": 128}`),
     ],
     scene,
@@ -27,9 +30,13 @@ fn with_tool(scene: fn()) {
 }
 
 // Probes a card that stalls this often, with its own file as the approved one.
-fn compare_with_itself(members: Str, stall_percent: Int, seed: Int, budget: Int) -> CommandResult {
-  timing = "\{\"stall_percent\": {stall_percent}}"
-  scenarios.write_file("noisy", "\{{members}, \"seed\": {seed}, \"timing\": {timing}}")
+fn compare_with_itself(
+  hidden: Layout,
+  stall_percent: Int,
+  seed: Int,
+  budget: Int,
+) -> CommandResult {
+  write_file("noisy", card_json(hidden, seed, timing: "\"stall_percent\": {stall_percent}"))
   run_command("noisy --approved noisy --budget {budget}")
 }
 
@@ -50,8 +57,7 @@ test "a page-mapped card's block size is shown by how often it erases" with scen
 
 test "a block size that was found with no erase to show for it still has evidence" with scenarios {
   with_tool(() => {
-    members = `"mapping": "page", "block_kib": 16384`
-    result = compare_with_itself(members, 0, 1, modest_budget)
+    result = compare_with_itself(page_layout(16_384), 0, 1, modest_budget)
     expect result.exit_code == 0 and not result.stdout.contains("One write in every")
     expect result.stdout.contains(
       "A page-mapped card with blocks under 16 MiB would have erased at one of the fast writes.\n"
@@ -91,9 +97,9 @@ test "each card has its own budget, and the worst decides the exit code" with sc
 
 test "the cards that take the most writes pass with the default budget" with scenarios {
   with_tool(() => {
-    scenarios.write_file("six.json", `{"mapping": "page", "block_kib": 6144}`)
-    scenarios.write_file("eight.json", `{"mapping": "page", "block_kib": 8192, "seed": 961}`)
-    scenarios.write_file("h.json", "\{{usual_hybrid}}")
+    write_file("six.json", card_json(page_layout(6144)))
+    write_file("eight.json", card_json(page_layout(8192), seed: 961))
+    write_file("h.json", card_json(usual_hybrid))
     stdout = """
       card        verdict  matches     mapping  block  open      quickest  writes
       six.json    SAME     six.json    page     6 MiB  no limit  0.400 ms  3791
@@ -110,12 +116,12 @@ test "the cards that take the most writes pass with the default budget" with sce
 
 test "a card that needs more than its budget gets just that, and is undecided" with scenarios {
   with_tool(() => {
-    (members, options, writes) = each(
-      (`"block_kib": 6144`, "--budget {modest_budget}", modest_budget),
-      (`"block_kib": 8192, "timing": {"stall_percent": 50}`, "", 8000),
+    (contents, options, writes) = each(
+      (card_json(page_layout(6144)), "--budget {modest_budget}", modest_budget),
+      (card_json(page_layout(8192), timing: `"stall_percent": 50`), "", 8000),
     )
 
-    scenarios.write_file("card", "\{\"mapping\": \"page\", {members}}")
+    write_file("card", contents)
     stdout = """
       card  verdict    matches  mapping  block    open      quickest  writes
       card  UNDECIDED  -        page     unknown  no limit  0.400 ms  {writes}
@@ -127,15 +133,9 @@ test "a card that needs more than its budget gets just that, and is undecided" w
   })
 }
 
-fn members_of(hidden: Layout) -> Text {
-  limit = if hidden.open_limit is some(blocks) { ", \"open_blocks\": {blocks}" } else { "" }
-  "\"mapping\": \"{hidden.mapping.name}\", "
-    + "\"block_kib\": {hidden.block_pages * card.page_kib}{limit}"
-}
-
 // The card has the default noise, and the run has the default budget.
 fn passes_by_default(hidden: Layout, seed: Int, protected_mib: Int) -> Bool {
-  scenarios.write_file("card", "\{{members_of(hidden)}, \"seed\": {seed}}")
+  write_file("card", card_json(hidden, seed))
   run_command("card -a card --lot --protect {protected_mib}").exit_code == 0
 }
 
@@ -206,16 +206,14 @@ test "a card with unknown properties can fail, but can't pass" with scenarios {
 }
 
 // Writes the file of a card with no noise, whose quickest write is exactly `write_us`.
-fn write_quiet_card(name: Str, members: Str, write_us: Int) {
-  timing = `"erase_us": 4000, "jitter_percent": 0, "stall_percent": 0`
-  scenarios.write_file(name, "\{{members}, \"timing\": \{\"write_us\": {write_us}, {timing}}}")
+fn write_quiet_card(name: Str, hidden: Layout, write_us: Int, seed: Int? = none) {
+  timing = `"erase_us": 4000, "jitter_percent": 0, "stall_percent": 0, "write_us": ` + "{write_us}"
+  write_file(name, card_json(hidden, seed, timing))
 }
 
-fn write_approved(name: Str, members: Str, quickest_us: Int) {
-  scenarios.write_file(name, "\{{members}, \"quickest_us\": {quickest_us}}")
+fn write_approved(name: Str, approved: Layout, quickest_us: Int) {
+  write_file(name, card_json(approved, quickest_us: "{quickest_us}"))
 }
-
-const usual_hybrid = `"mapping": "hybrid", "block_kib": 4096, "open_blocks": 4`
 
 test "a card with the approved layout differs if it's over twice as slow or as quick"
     with scenarios {
@@ -245,8 +243,8 @@ test "a card with the approved layout differs if it's over twice as slow or as q
 
 test "slower erases and worse stalls show in the evidence, and not in the verdict" with scenarios {
   with_tool(() => {
-    timing = `"timing": {"erase_us": 3000000, "stall_percent": 50, "stall_us": 5000000}`
-    scenarios.write_file("sluggish", "\{{usual_hybrid}, {timing}}")
+    timing = `"erase_us": 3000000, "stall_percent": 50, "stall_us": 5000000`
+    write_file("sluggish", card_json(usual_hybrid, timing: timing))
     expect run_command("hybrid --save gold").exit_code == 0
     result = run_command("sluggish --approved gold")
     expect result.exit_code == 0 and result.stdout.contains("Compared with gold: SAME\n")
@@ -284,7 +282,7 @@ test "a card that has one file's layout and another's speed is different" with s
   with_tool(() => {
     write_quiet_card("card.json", usual_hybrid, 900)
     write_approved("one.json", usual_hybrid, 400)
-    write_approved("two.json", `"mapping": "hybrid", "block_kib": 4096, "open_blocks": 2`, 900)
+    write_approved("two.json", hybrid_layout(4096, 2), 900)
     result = run_command("card.json --approved one.json --approved two.json")
     expect result.exit_code == 1
     expect result.stdout.contains("""
@@ -329,7 +327,7 @@ fn write_delivery() {
     write_quiet_card("{name}.json", usual_hybrid, write_us)
   }
 
-  write_quiet_card("e.json", `"mapping": "page", "block_kib": 256`, 400)
+  write_quiet_card("e.json", page_layout(256), 400)
 }
 
 const delivery_command = "a.json b.json c.json d.json e.json --approved gold.json --lot"
@@ -355,17 +353,14 @@ test "a lot is one table and a tally" with scenarios {
 
 test "each card in a lot names its first match" with scenarios {
   with_tool(() => {
-    (block, page) = (
-      `"mapping": "block", "block_kib": 1024, "open_blocks": 2`,
-      `"mapping": "page", "block_kib": 8192`,
-    )
+    (block, page) = (block_layout(1024, 2), page_layout(8192))
     write_quiet_card("x.json", usual_hybrid, 400)
     write_quiet_card("y.json", block, 1000)
     write_quiet_card("z.json", page, 400)
     write_approved("one.json", usual_hybrid, 400)
     write_quiet_card("two.json", block, 100)
     write_approved("three.json", page, 400)
-    scenarios.write_file("four.json", "\{{usual_hybrid}}")
+    write_file("four.json", card_json(usual_hybrid))
 
     approved = "-a one.json -a two.json -a three.json -a four.json"
     expect run_command("x.json y.json z.json {approved} --budget 200 --lot") == CommandResult {
@@ -427,12 +422,12 @@ test "options that don't go together are refused" with scenarios {
 test "a baseline is saved after the usual reports, and serves as an approved file" with scenarios {
   with_tool(() => {
     write_quiet_card("s1.json", usual_hybrid, 500)
-    write_quiet_card("s2.json", usual_hybrid + `, "seed": 2`, 400)
+    write_quiet_card("s2.json", usual_hybrid, 400, seed: 2)
     reports = run_command("s1.json s2.json").stdout
     expect run_command("s1.json s2.json --save gold.json")
       == CommandResult { stdout: reports + "\nSaved the baseline to gold.json\n" }
 
-    expect scenarios.read_file("gold.json") == """
+    expect read_file("gold.json") == """
       \{
         "mapping": "hybrid",
         "block_kib": 4096,
@@ -450,11 +445,9 @@ test "a baseline is saved after the usual reports, and serves as an approved fil
 
 test "noisy samples pass against their own baseline" with scenarios {
   with_tool(() => {
-    members = each(usual_hybrid, `"mapping": "page", "block_kib": 192`)
-    timing = `"timing": {"jitter_percent": 100, "stall_percent": 50}`
-    for seed in 1..=3 {
-      scenarios.write_file("s{seed}", "\{{members}, \"seed\": {seed}, {timing}}")
-    }
+    hidden = each(usual_hybrid, page_layout(192))
+    timing = `"jitter_percent": 100, "stall_percent": 50`
+    for seed in 1..=3 { write_file("s{seed}", card_json(hidden, seed, timing)) }
 
     expect run_command("s1 s2 s3 --save gold").exit_code == 0
     expect run_command("s1 s2 s3 --approved gold").exit_code == 0
@@ -475,7 +468,7 @@ test "no baseline is saved from samples that differ or aren't known" with scenar
 
     stdout = run_command(command).stdout + "\nNo baseline saved: {reason}\n"
     expect run_command("{command} --save gold.json") == CommandResult { exit_code, stdout }
-    expect scenarios.read_file("gold.json") is none
+    expect read_file("gold.json") is none
   })
 }
 
@@ -489,10 +482,10 @@ test "no baseline is saved from a damaged sample" {
 test "a file that exists is refused before any card is probed" with scenarios {
   with_tool(() => {
     name = each("page", "hybrid")
-    before = scenarios.read_file(name)
+    before = read_file(name)
     expect run_command("hybrid --save {name}")
       == CommandResult { exit_code: 2, stderr: "flashprobe: {name}: already exists\n" }
-    expect scenarios.read_file(name) == before
+    expect read_file(name) == before
   })
 }
 
@@ -553,7 +546,7 @@ test "a baseline that can't be written isn't reported as saved" with scenarios {
     result = run_command("hybrid --save {name}")
     expect result.exit_code == 2 and result.stdout == hybrid_report
     expect result.stderr.starts_with("flashprobe: the baseline couldn't be saved: ")
-    expect scenarios.count_files_containing("\{\n") == 0 and scenarios.read_file(name) is none
+    expect scenarios.count_files_containing("\{\n") == 0 and read_file(name) is none
   })
 }
 
@@ -580,7 +573,7 @@ const pull_warning = "flashprobe: don't pull a card while it's probed, "
 // This card arrives with its first block open, and merges it during the second write.
 test "a run with a protected part warns that a card isn't safe to pull" with scenarios {
   with_tool(() => {
-    scenarios.write_file("a.json", "\{{usual_hybrid}, \"seed\": 12}")
+    write_file("a.json", card_json(usual_hybrid, seed: 12))
     result = run_command("a.json --protect 8")
     expect result.exit_code == 0 and result.stderr == pull_warning
     expect result.stdout.starts_with("""
@@ -599,8 +592,8 @@ test "a run with a protected part warns that a card isn't safe to pull" with sce
 
 test "a lot is warned of once, even in the least room" with scenarios {
   with_tool(() => {
-    scenarios.write_file("a.json", "\{{usual_hybrid}}")
-    scenarios.write_file("b.json", "\{{usual_hybrid}, \"seed\": 12}")
+    write_file("a.json", card_json(usual_hybrid))
+    write_file("b.json", card_json(usual_hybrid, seed: 12))
     stdout = """
       card    verdict  matches  mapping  block  open  quickest  writes
       a.json  SAME     a.json   hybrid   4 MiB  4     0.407 ms  378
@@ -672,8 +665,8 @@ const too_few_writes = "Evidence\n  None, since probing takes at least 48 writes
 
 test "the last --protect counts, and is shown even for cards that got no writes" with scenarios {
   with_tool(() => {
-    write_quiet_card("s1.json", `"mapping": "page", "block_kib": 128`, 500)
-    write_quiet_card("s2.json", `"mapping": "page", "block_kib": 128, "seed": 7`, 450)
+    write_quiet_card("s1.json", page_layout(128), 500)
+    write_quiet_card("s2.json", page_layout(128), 450, seed: 7)
     reports = ["s1.json", "s2.json"].map(name => unprobed_summary(name, 47, 64) + too_few_writes)
     stdout = reports.join("\n") + "\nNo baseline saved: a property is unknown\n"
     expect run_command("s1.json s2.json --protect 4 --protect 64 --budget 47 --save gold.json")
@@ -709,7 +702,7 @@ test "a card with too little left to probe is undecided, and the report says why
       == CommandResult { exit_code: 3, stdout }
     expect run_command("hybrid --protect {mib} -a page --lot").exit_code == 3
     expect run_command("hybrid --protect {mib} --save gold").exit_code == 3
-    expect scenarios.read_file("gold") is none
+    expect read_file("gold") is none
   })
 }
 
@@ -757,15 +750,15 @@ test "a baseline doesn't depend on what was protected" with scenarios {
     write_quiet_card("card", usual_hybrid, 400)
     expect run_command("card --save whole").exit_code == 0
     expect run_command("card --save protected --protect {each(8, 736)}").exit_code == 0
-    expect scenarios.read_file("protected") == scenarios.read_file("whole")
+    expect read_file("protected") == read_file("whole")
   })
 }
 
 test "a lot of page-mapped cards can be protected" with scenarios {
   with_tool(() => {
-    write_quiet_card("p.json", `"mapping": "page", "block_kib": 256`, 400)
-    write_quiet_card("q.json", `"mapping": "page", "block_kib": 2048, "seed": 5`, 400)
-    scenarios.write_file("gold.json", `{"mapping": "page", "block_kib": 256}`)
+    write_quiet_card("p.json", page_layout(256), 400)
+    write_quiet_card("q.json", page_layout(2048), 400, seed: 5)
+    write_file("gold.json", card_json(page_layout(256)))
     stdout = """
       card    verdict    matches    mapping  block    open      quickest  writes
       p.json  SAME       gold.json  page     256 KiB  no limit  0.400 ms  166
@@ -779,16 +772,11 @@ test "a lot of page-mapped cards can be protected" with scenarios {
   })
 }
 
-fn with_open_blocks(mapping: Str, block_kib: Int, open_blocks: Int, seed: Int) -> Text {
-  "\"mapping\": \"{mapping}\", \"block_kib\": {block_kib}, "
-    + "\"open_blocks\": {open_blocks}, \"seed\": {seed}"
-}
-
 test "a protected part that ends inside a block doesn't move the edges" with scenarios {
   with_tool(() => {
     write_quiet_card("a.json", usual_hybrid, 400)
-    write_quiet_card("b.json", with_open_blocks("hybrid", 6144, 2, seed: 2), 400)
-    write_quiet_card("c.json", with_open_blocks("block", 192, 1, seed: 3), 400)
+    write_quiet_card("b.json", hybrid_layout(6144, 2), 400, seed: 2)
+    write_quiet_card("c.json", block_layout(192, 1), 400, seed: 3)
     write_approved("gold.json", usual_hybrid, 400)
     stdout = """
       card    verdict    matches    mapping  block    open  quickest  writes
@@ -806,10 +794,10 @@ test "a protected part that ends inside a block doesn't move the edges" with sce
 
 test "nor does one that's longer than the first region" with scenarios {
   with_tool(() => {
-    write_quiet_card("a.json", with_open_blocks("block", 12_288, 8, seed: 1), 400)
-    write_quiet_card("b.json", with_open_blocks("hybrid", 16_384, 11, seed: 2), 500)
-    write_quiet_card("c.json", `"mapping": "page", "block_kib": 384, "seed": 3`, 400)
-    scenarios.write_file("gold.json", `{"mapping": "block", "block_kib": 12288, "open_blocks": 8}`)
+    write_quiet_card("a.json", block_layout(12_288, 8), 400, seed: 1)
+    write_quiet_card("b.json", hybrid_layout(16_384, 11), 500, seed: 2)
+    write_quiet_card("c.json", page_layout(384), 400, seed: 3)
+    write_file("gold.json", card_json(block_layout(12_288, 8)))
     stdout = """
       card    verdict    matches    mapping  block    open      quickest  writes
       a.json  SAME       gold.json  block    12 MiB   8         0.400 ms  103
@@ -824,13 +812,15 @@ test "nor does one that's longer than the first region" with scenarios {
   })
 }
 
-const small_hybrid = `"mapping": "hybrid", "block_kib": 128, "open_blocks": 4`
-
 // With these seeds, all 28 of the calibration's writes stall.
 test "a card whose opening stalled isn't taken for another" with scenarios {
   with_tool(() => {
-    result =
-      compare_with_itself(small_hybrid, 50, each(1_183_356_798, 1_004_048_852), modest_budget)
+    result = compare_with_itself(
+      hybrid_layout(128, 4),
+      50,
+      each(1_183_356_798, 1_004_048_852),
+      modest_budget,
+    )
     expect result.exit_code != 1 and not result.stdout.contains("mapping style     page")
   })
 }
@@ -838,8 +828,8 @@ test "a card whose opening stalled isn't taken for another" with scenarios {
 // With the first seed, 26 of the calibration's writes stall, and with the second, all of them.
 test "a card whose opening stalled is still found in few writes" with scenarios {
   with_tool(() => {
-    members = `"mapping": "block", "block_kib": 4096, "open_blocks": 4`
-    expect compare_with_itself(members, 50, each(61_960, 683_830_660), 1000).exit_code == 0
+    hidden = block_layout(4096, 4)
+    expect compare_with_itself(hidden, 50, each(61_960, 683_830_660), 1000).exit_code == 0
   })
 }
 
@@ -849,8 +839,8 @@ test "stalls that happen to line up don't make a card differ from itself" with s
     (block_kib, stall_percent, seed, budget) =
       each((16_384, 50, 680_863, 2818), (16_384, 50, 1_196_590, 594), (12_288, 25, 6_074_017, 145))
 
-    members = "\"mapping\": \"page\", \"block_kib\": {block_kib}"
-    expect compare_with_itself(members, stall_percent, seed, budget).exit_code == 3
+    hidden = page_layout(block_kib)
+    expect compare_with_itself(hidden, stall_percent, seed, budget).exit_code == 3
   })
 }
 
@@ -869,7 +859,7 @@ test "every write can be listed" with scenarios {
 
 test "the card that's probed has its file's seed and timing" with scenarios {
   with_tool(() => {
-    scenarios.write_file(
+    write_file(
       "own",
       """
         \{"mapping": "page", "block_kib": 128, "seed": 5, "timing": \{"write_us": 700,

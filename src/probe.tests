@@ -2,11 +2,9 @@ import random { Rng }
 import sim
 import ./approval
 import ./card { Micros }
-import ./fixtures { ProtectedMibWithRoom, SizeIndex, ample_budget, mib }
+import ./fixtures { ProtectedMibWithRoom, SizeIndex, ample_budget, mib, usual_hybrid }
 import ./layout { Layout, Mapping, OpenLimit }
 import ./sim/simulated { JitterPercent, SimulatedCard, StallPercent, Timing }
-
-const typical = Layout { mapping: :hybrid, block_pages: 256, open_limit: 4 }
 
 type LayoutIndex = Int where 0 <= it < 495
 
@@ -115,7 +113,7 @@ test "in the least room, every layout is still found" {
 }
 
 test "in any less, nothing is written and every layout fits"
-    with Card = SimulatedCard(typical, Timing {}, 1) {
+    with Card = SimulatedCard(usual_hybrid, Timing {}, 1) {
   outcome = probe(ample_budget, each(737, 1023) * mib)
   expect Card.write never called
   expect outcome.writes == 0 and outcome.seen.fitting_layouts() == layout.layouts
@@ -223,7 +221,7 @@ test "a card can be probed again, with the blocks that the last run left open" {
 }
 
 test "the card gets just the writes that are counted"
-    with Card = SimulatedCard(typical, Timing {}, 1) {
+    with Card = SimulatedCard(usual_hybrid, Timing {}, 1) {
   budget = each(0, 47, 48, 49, 70)
   outcome = probe(budget)
   expect Card.write.calls.size == outcome.writes
@@ -259,7 +257,12 @@ type FaultyCard {
 }
 
 fn FaultyCard.new(take is_bad: fn(Page) -> Bool, bad_byte: Size, faults: Size) -> FaultyCard {
-  FaultyCard { sound: SimulatedCard(typical, Timing {}, 1), is_bad, bad_byte, faults_left: faults }
+  FaultyCard {
+    sound: SimulatedCard(usual_hybrid, Timing {}, 1),
+    is_bad,
+    bad_byte,
+    faults_left: faults,
+  }
 }
 
 FaultyCard is Card {
