@@ -37,7 +37,7 @@ test "a property that's unknown is no difference, even if the other's value was 
   expect decide([sample(layout.layouts, none)]) == :unknown_property
 }
 
-test "damage comes before everything else" {
+test "a damaged sample comes before any other reason not to save" {
   damaged = Measured { fitting: [one], quickest: 400, is_damaged: true }
   expect decide([each(sample([one], 400), sample([larger], 900), sample([], none)), damaged])
     == :damaged

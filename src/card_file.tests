@@ -49,7 +49,7 @@ test "an approved file may have a quickest write, of any whole number from 1" {
   expect parse_approved(with_timing(`"write_us": 100`)).quickest is none
 }
 
-test "any other quickest write is refused" {
+test "a quickest write that isn't a whole number from 1 to 2^63 - 1 is refused" {
   value = each("0", "-1", "1.5", `"400"`, "null", "9223372036854775808")
   expect parse_approved(with_quickest(value)) fails Invalid { .. }
 }

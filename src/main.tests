@@ -152,7 +152,7 @@ test "with the default budget and noise, a card of every layout passes" with sce
 }
 
 // A card with open blocks takes a few hundred writes at most, so these are the ones at risk.
-test "so does each page-mapped one, whatever its seed and however much is protected" (
+test "by default, a page-mapped card passes with any seed and up to 736 MiB protected" (
   seed: Int,
   protected: ProtectedMibWithRoom,
 ) with scenarios {
@@ -792,7 +792,7 @@ test "a protected part that ends inside a block doesn't move the edges" with sce
   })
 }
 
-test "nor does one that's longer than the first region" with scenarios {
+test "a protected part that's longer than the first region doesn't move the edges" with scenarios {
   with_tool(() => {
     write_quiet_card("a.json", block_layout(12_288, 8), 400, seed: 1)
     write_quiet_card("b.json", hybrid_layout(16_384, 11), 500, seed: 2)
@@ -990,7 +990,7 @@ test "whatever the times, the report agrees with the exit code" (times: Times, b
     .starts_with("Compared with b: {headline}\n")
 }
 
-test "the table and the listing call a write slow from just over the limit" {
+test "the evidence and the listing call a write slow from just over the limit" {
   outcome = with Card = ScriptedCard { times: [400, 800, 801, 400] } { probe.probe(48) }
   rows =
     report.evidence_section(outcome.seen, 48).lines().map(line => line.words().list().join(" "))

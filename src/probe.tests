@@ -77,7 +77,7 @@ test "with any timing that's allowed, the true layout fits after every write" (
   expect_never_misled(drawn_layout(mapping, size, limit), timing, seed)
 }
 
-test "that holds for the largest blocks, with the shortest and the longest times" {
+test "with the largest blocks and extreme times, the true layout fits after every write" {
   set_time_limit(120s)
   write_us = each(1, 900_000_000)
   timing = Timing {
@@ -91,7 +91,7 @@ test "that holds for the largest blocks, with the shortest and the longest times
   expect_never_misled(drawn_layout(each(Mapping.all), each(13, 14), 16), timing, 1)
 }
 
-test "it also holds with up to 736 MiB protected" (
+test "with up to 736 MiB protected, the true layout fits after every write" (
   mapping: Mapping,
   size: SizeIndex,
   limit: OpenLimit,
@@ -103,7 +103,7 @@ test "it also holds with up to 736 MiB protected" (
   expect_never_misled(drawn_layout(mapping, size, limit), timing, seed, protected * mib)
 }
 
-test "in the least room, every layout is still found" {
+test "with 736 MiB protected, every layout is found" {
   set_time_limit(120s)
   for seed, hidden in layout.layouts {
     outcome = probe_simulated(hidden, Timing {}, seed, ample_budget, 736 * mib)
@@ -112,7 +112,7 @@ test "in the least room, every layout is still found" {
   }
 }
 
-test "in any less, nothing is written and every layout fits"
+test "with over 736 MiB protected, nothing is written and every layout fits"
     with Card = SimulatedCard(usual_hybrid, Timing {}, 1) {
   outcome = probe(ample_budget, each(737, 1023) * mib)
   expect Card.write never called
@@ -228,7 +228,7 @@ test "the card gets just the writes that are counted"
   expect outcome.writes == if budget < 48 { 0 } else { budget }
 }
 
-test "the contents are the same afterward, wherever the budget runs out" {
+test "a probe leaves a card's contents the same, wherever the budget runs out" {
   hidden = each(
     Layout { mapping: :block, block_pages: 12, open_limit: 2 },
     Layout { mapping: :hybrid, block_pages: 12, open_limit: 2 },

@@ -22,10 +22,10 @@ test "a straddle writes both sides of the edge, and ends the rotation" {
 
 expect has_room(736 * mib) and not has_room(736 * mib + 1)
 
-test "with up to 192 MiB left out, the regions are just those that lie past it" {
-  for left_out in 0..=192 {
-    expected = List.filled_by(21, at => 48 * mib * at).filter(start => start >= left_out * mib)
-    placed = Regions(left_out * mib).by_recency.reversed()
+test "with up to 192 MiB protected, the regions are just those that lie past it" {
+  for protected in 0..=192 {
+    expected = List.filled_by(21, at => 48 * mib * at).filter(start => start >= protected * mib)
+    placed = Regions(protected * mib).by_recency.reversed()
     expect placed.map(region => Int(region.start)) == expected
     expect placed.all(region => region.is_wide)
   }
@@ -47,17 +47,17 @@ fn pages_of(region: Region) -> List<Int> {
   offsets.map(offset => region.start + offset)
 }
 
-test "no region shares a block with another, or with the part that's left out" {
+test "no region shares a block with another, or with the protected part" {
   set_time_limit(120s)
-  for left_out in 0..=736 {
-    placed = Regions(left_out * mib).by_recency
+  for protected in 0..=736 {
+    placed = Regions(protected * mib).by_recency
     expect placed.size > layout.max_open_limit and placed.any(region => region.is_wide)
     for size in layout.block_sizes {
       var owners = Map<Int, Page>()
       for region in placed {
         for page in pages_of(region) {
           block = page / size
-          expect block * size >= left_out * mib
+          expect block * size >= protected * mib
           expect owners.get_or_insert(block, region.start) == region.start
         }
       }
@@ -103,7 +103,7 @@ test "a write is slow on the simulated card exactly when its pattern says so" {
 }
 
 // These cards keep the most open, with the smallest blocks and the largest.
-test "that holds whichever slot the regions begin at" {
+test "a write is slow exactly when its pattern says so, whichever slot the regions begin at" {
   set_time_limit(120s)
   block_pages = each(8, 12, 768, 1024)
   hidden = Layout { mapping: each(:block, :hybrid), block_pages, open_limit: 16 }

@@ -81,7 +81,7 @@ test "a probe leaves every page of every layout as it was" {
 
 type ShortBudget = Int where 48 <= it <= 110
 
-test "a probe whose budget runs out leaves every page as it was too" (
+test "a probe whose budget runs out leaves every page as it was" (
   mapping: layout.Mapping,
   limit: layout.OpenLimit,
   budget: ShortBudget,
