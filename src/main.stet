@@ -12,6 +12,7 @@ import ./findings
 import ./probe { Outcome }
 import ./report
 import ./sim/simulated { SimulatedCard }
+import ./status { Status, status_after, status_of }
 
 // Finds the block size, open-block limit and mapping style of simulated memory cards, from how long
 // their writes take.
@@ -40,14 +41,6 @@ Options is cli.Cli {
   verbose as "-v --verbose"
 }
 
-// In order from best to worst. A run exits with the code of its worst card.
-table Status | exit_code: u8 {
-  settled    | 0
-  undecided  | 3
-  different  | 1
-  damaged    | 4
-}
-
 const trouble_code: u8 = 2
 
 // Writes elsewhere can make a card merge a block that it arrived with open, wherever that is.
@@ -65,38 +58,6 @@ fn load_card(file: cli.File) -> Description { load(file, source => card_file.par
 
 fn load_approved(file: cli.File) -> Approved {
   Approved { name: file.text(), standard: load(file, source => card_file.parse_approved(source)) }
-}
-
-fn status_of(measured: Measured, approved: [Approved]) -> Status {
-  // Damage is reported whatever was found.
-  claim (result is :damaged) == measured.is_damaged
-
-  // A sound card is settled exactly when one layout fits, and it meets an approved file if there
-  // are any.
-  claim if result is not :damaged {
-    fits = measured.fitting
-    (result is :settled)
-      == (fits.size > 0
-        and (every suspect in fits { suspect == fits[0] })
-        and (approved.size == 0 or any file in approved { measured.meets(file.standard) }))
-  }
-
-  claim if result is not :damaged {
-    (result is :different)
-      == (approved.size > 0 and every file in approved { measured.differs_from(file.standard) })
-  }
-
-  if approved.is_empty() {
-    if measured.is_damaged { return :damaged }
-    return if findings.is_all_found(measured.fitting) { :settled } else { :undecided }
-  }
-
-  match measured.verdict(approved) {
-    :same(_) => :settled
-    :undecided => :undecided
-    :different => :different
-    :damaged => :damaged
-  }
 }
 
 fn report_on(name: Str, outcome: Outcome, approved: [Approved], options: Options) -> Text {
@@ -124,13 +85,6 @@ fn check_save_name(file: cli.File) {
   if FileInfo.open_parent(file.path(), :read) is :failed(reason) {
     fail Trouble { message: "{name}: {reason}" }
   }
-}
-
-table status_after(decision: Decision) -> Status {
-  :save(_)          => :settled
-  :unknown_property => :undecided
-  :samples_differ   => :different
-  :damaged          => :damaged
 }
 
 fn save_baseline(file: cli.File, samples: [Measured]) -> Status {
