@@ -1,4 +1,5 @@
-// These tests run the real main on a simulated machine.
+// These tests run the real main on a simulated machine. They cover a plain run and its mistakes.
+// Those in runs/ do the same for one option or subject each.
 import file_details
 import server/scenarios { CommandResult, read_file, run_command, start_command, write_file }
 import ./fixtures {
@@ -6,11 +7,14 @@ import ./fixtures {
   usual_hybrid,
 }
 import ./layout { Layout }
+import ./runs/helpers {
+  delivery_command, delivery_table, write_approved, write_delivery, write_quiet_card,
+}
 import ./sim/simulated { Timing }
 
-const hybrid_report: Str = embed "../test/hybrid.out"
+pub const hybrid_report: Str = embed "../test/hybrid.out"
 
-fn with_tool(scene: fn()) {
+pub fn with_tool(scene: fn()) {
   scenarios.run(
     main,
     autostart: false,
@@ -157,186 +161,6 @@ test "by default, a page-mapped card passes with any seed and up to 736 MiB prot
     expect page_mapped.filter(hidden => not passes_by_default(hidden, seed, protected)) == []
   })
 }
-
-// With 100 writes, the approved card is undecided, and the other two are already different.
-test "a different card decides the exit code, wherever it comes" with scenarios {
-  with_tool(() => {
-    expect run_command("hybrid -a hybrid -b 100").exit_code == 3
-    cards = each("block hybrid hybrid", "hybrid page hybrid", "hybrid hybrid block")
-    expect run_command("{cards} -a hybrid -b 100").exit_code == 1
-  })
-}
-
-test "a card that's like the approved one passes" with scenarios {
-  with_tool(() => {
-    result = run_command("hybrid --approved hybrid")
-    expect result.exit_code == 0 and result.stdout.contains("Compared with hybrid: SAME\n")
-    expect not result.stdout.contains("Overall")
-  })
-}
-
-test "each difference from the approved card is listed" with scenarios {
-  with_tool(() => {
-    result = run_command("block hybrid --approved hybrid")
-    expect result.exit_code == 1
-    expect result.stdout.contains("""
-      Compared with hybrid: DIFFERENT
-        mapping style     was hybrid, now block
-        block size        was 4 MiB, now 6 MiB
-        open-block limit  same
-      """)
-  })
-}
-
-test "a card with unknown properties can fail, but can't pass" with scenarios {
-  with_tool(() => {
-    alike = run_command("hybrid -a hybrid -b 80")
-    expect alike.exit_code == 3 and alike.stdout.contains("hybrid: UNDECIDED\n")
-    expect alike.stdout.contains("block size        can't tell whether it's 4 MiB\n")
-
-    unlike = run_command("hybrid -a page -b 80")
-    expect unlike.exit_code == 1
-    expect unlike.stdout.contains("was no limit, now unknown (could be 1 to 16)\n")
-  })
-}
-
-// Writes the file of a card with no noise, whose quickest write is exactly `write_us`.
-fn write_quiet_card(name: Str, hidden: Layout, write_us: Int, seed: Int? = none) {
-  timing = `"erase_us": 4000, "jitter_percent": 0, "stall_percent": 0, "write_us": ` + "{write_us}"
-  write_file(name, card_json(hidden, seed, timing))
-}
-
-fn write_approved(name: Str, approved: Layout, quickest_us: Int) {
-  write_file(name, card_json(approved, quickest_us: "{quickest_us}"))
-}
-
-test "a card with the approved layout differs if it's over twice as slow or as quick"
-    with scenarios {
-  with_tool(() => {
-    (write_us, exit_code, headline, change) = each(
-      (199, 1, "DIFFERENT", "was 0.400 ms, now 0.199 ms"),
-      (200, 0, "SAME", "same"),
-      (800, 0, "SAME", "same"),
-      (801, 1, "DIFFERENT", "was 0.400 ms, now 0.801 ms"),
-    )
-
-    write_approved("gold", usual_hybrid, 400)
-    write_quiet_card("card", usual_hybrid, write_us)
-    result = run_command("card --approved gold")
-    expect result.exit_code == exit_code
-    expect result.stdout.contains("""
-      Compared with gold: {headline}
-        mapping style     same
-        block size        same
-        open-block limit  same
-        quickest write    {change}
-
-      Evidence
-      """)
-  })
-}
-
-test "slower erases and worse stalls show in the evidence, and not in the verdict" with scenarios {
-  with_tool(() => {
-    timing = `"erase_us": 3000000, "stall_percent": 50, "stall_us": 5000000`
-    write_file("sluggish", card_json(usual_hybrid, timing: timing))
-    expect run_command("hybrid --save gold").exit_code == 0
-    result = run_command("sluggish --approved gold")
-    expect result.exit_code == 0 and result.stdout.contains("Compared with gold: SAME\n")
-    expect result.stdout.contains("a new region                  131   131  6298.113 ms")
-    expect result.stdout.ends_with("leaves 23 slow writes unexplained, as noise.\n")
-  })
-}
-
-test "a card that got no writes has no speed to compare" with scenarios {
-  with_tool(() => {
-    write_approved("gold", usual_hybrid, 400)
-    result = run_command("hybrid --approved gold --budget 0")
-    expect result.exit_code == 3
-    expect result.stdout.contains("""
-      Compared with gold: UNDECIDED
-        mapping style     can't tell whether it's hybrid
-        block size        can't tell whether it's 4 MiB
-        open-block limit  can't tell whether it's 4
-        quickest write    can't tell whether it's 0.400 ms
-
-      Evidence
-      """)
-  })
-}
-
-test "an approved file's timing isn't compared" with scenarios {
-  with_tool(() => {
-    write_quiet_card("quick", usual_hybrid, 10)
-    result = run_command("hybrid --approved quick")
-    expect result.exit_code == 0 and not result.stdout.contains("quickest")
-  })
-}
-
-test "a card that has one file's layout and another's speed is different" with scenarios {
-  with_tool(() => {
-    write_quiet_card("card.json", usual_hybrid, 900)
-    write_approved("one.json", usual_hybrid, 400)
-    write_approved("two.json", hybrid_layout(4096, 2), 900)
-    result = run_command("card.json --approved one.json --approved two.json")
-    expect result.exit_code == 1
-    expect result.stdout.contains("""
-        contents          as they were (84 pages read back)
-
-      Compared with one.json: DIFFERENT
-        mapping style     same
-        block size        same
-        open-block limit  same
-        quickest write    was 0.400 ms, now 0.900 ms
-
-      Compared with two.json: DIFFERENT
-        mapping style     same
-        block size        same
-        open-block limit  was 2, now 4
-        quickest write    same
-
-      Overall: DIFFERENT
-
-      Evidence (slow is over 1.800 ms)
-      """)
-  })
-}
-
-test "every approved file counts, and the first match is named" with scenarios {
-  with_tool(() => {
-    write_approved("gold", usual_hybrid, 400)
-    (options, exit_code, verdict) = each(
-      ("-a hybrid -a page", 0, "SAME as hybrid"),
-      ("-a page -a gold -a hybrid", 0, "SAME as gold"),
-      ("-a hybrid -a page -b 80", 3, "UNDECIDED"),
-    )
-
-    result = run_command("hybrid {options}")
-    expect result.exit_code == exit_code and result.stdout.contains("\n\nOverall: {verdict}\n\n")
-    expect run_command("hybrid -a odd -a hybrid").exit_code == 2
-  })
-}
-
-fn write_delivery() {
-  for (name, write_us) in [("a", 800), ("b", 801), ("c", 200), ("d", 199)] {
-    write_quiet_card("{name}.json", usual_hybrid, write_us)
-  }
-
-  write_quiet_card("e.json", page_layout(256), 400)
-}
-
-const delivery_command = "a.json b.json c.json d.json e.json --approved gold.json --lot"
-
-const delivery_table = """
-  card    verdict    matches    mapping  block    open      quickest  writes
-  a.json  SAME       gold.json  hybrid   4 MiB    4         0.800 ms  104
-  b.json  DIFFERENT  -          hybrid   4 MiB    4         0.801 ms  104
-  c.json  SAME       gold.json  hybrid   4 MiB    4         0.200 ms  104
-  d.json  DIFFERENT  -          hybrid   4 MiB    4         0.199 ms  104
-  e.json  DIFFERENT  -          page     256 KiB  no limit  0.400 ms  166
-  Lot of 5: 2 same, 3 different, 0 undecided, 0 damaged
-
-  """
 
 test "a lot is one table and a tally" with scenarios {
   with_tool(() => {
