@@ -1,5 +1,5 @@
-// Files that the tests in this folder give to main.
-import server/scenarios { write_file }
+// Files and commands that the tests of whole runs share.
+import server/scenarios { CommandResult, run_command, write_file }
 import ../fixtures { card_json, page_layout, usual_hybrid }
 import ../layout { Layout }
 
@@ -33,3 +33,14 @@ pub const delivery_table = """
   Lot of 5: 2 same, 3 different, 0 undecided, 0 damaged
 
   """
+
+// Probes a card that stalls this often, with its own file as the approved one.
+pub fn compare_with_itself(
+  hidden: Layout,
+  stall_percent: Int,
+  seed: Int,
+  budget: Int,
+) -> CommandResult {
+  write_file("noisy", card_json(hidden, seed, timing: "\"stall_percent\": {stall_percent}"))
+  run_command("noisy --approved noisy --budget {budget}")
+}
