@@ -3,10 +3,12 @@
 import server/scenarios { CommandResult, run_command, start_command, write_file }
 import ./fixtures { block_layout, card_json, modest_budget, page_layout, usual_hybrid }
 import ./layout { Layout }
-import ./runs/helpers { compare_with_itself }
+import ./runs/helpers { compare_with_itself, no_noise }
 import ./sim/simulated { Timing }
 
 pub const hybrid_report: Str = embed "../test/hybrid.out"
+const page_mapped_reports: Str = embed "../test/page-mapped.out"
+const opening_report: Str = embed "../test/opening.out"
 
 pub fn with_tool(scene: fn()) {
   scenarios.run(
@@ -47,6 +49,14 @@ test "a block size that was found with no erase to show for it still has evidenc
   })
 }
 
+test "the evidence for a page-mapped card gives its erases only if it made some" with scenarios {
+  with_tool(() => {
+    write_file("p.json", card_json(page_layout(16_384), timing: no_noise))
+    write_file("q.json", card_json(page_layout(256), timing: no_noise))
+    expect run_command("p.json q.json") == CommandResult { stdout: page_mapped_reports }
+  })
+}
+
 test "options that don't go together are refused" with scenarios {
   with_tool(() => {
     (options, reason) = each(
@@ -71,6 +81,14 @@ test "every write can be listed" with scenarios {
     expect listing.size == 2 + 110 and listing[0] == "Every write"
     expect listing[18].starts_with("17 49152 ") and listing[18].ends_with(" ms slow a new region")
     expect listing[19].starts_with("18 49153 ") and listing[19].ends_with(" ms the next page")
+  })
+}
+
+test "the listing has each opening write's page, time and pattern" with scenarios {
+  with_tool(() => {
+    write_file("p.json", card_json(page_layout(128), timing: no_noise))
+    expect run_command("p.json --budget 48 --verbose")
+      == CommandResult { exit_code: 3, stdout: opening_report }
   })
 }
 
@@ -108,6 +126,14 @@ test "a bad file or option stops the run before any card is probed" with scenari
     }
 
     expect run_command(each("", "hybrid --budget -1", "hybrid --approved odd")).exit_code == 2
+  })
+}
+
+test "a block size that isn't a candidate stops the run before any card is probed" with scenarios {
+  with_tool(() => {
+    write_file("odd.json", card_json(page_layout(5120)))
+    result = run_command("hybrid odd.json")
+    expect result.exit_code == 2 and result.stdout == "" and result.stderr.contains("block_kib")
   })
 }
 

@@ -1,8 +1,11 @@
 // Runs that compare cards with `--approved` files, and print a report for each.
-import server/scenarios { run_command, write_file }
-import ../fixtures { card_json, hybrid_layout, usual_hybrid }
+import server/scenarios { CommandResult, run_command, write_file }
+import ../fixtures { block_layout, card_json, hybrid_layout, page_layout, usual_hybrid }
 import ../main { with_tool }
-import ./helpers { write_approved, write_quiet_card }
+import ./helpers { no_noise, write_approved, write_quiet_card }
+
+const ruled_out_report: Str = embed "../../test/ruled-out.out"
+const three_approved_report: Str = embed "../../test/three-approved.out"
 
 // With 100 writes, the approved card is undecided, and the other two are already different.
 test "a different card decides the exit code, wherever it comes" with scenarios {
@@ -43,6 +46,15 @@ test "a card with unknown properties can fail, but can't pass" with scenarios {
     unlike = run_command("hybrid -a page -b 80")
     expect unlike.exit_code == 1
     expect unlike.stdout.contains("was no limit, now unknown (could be 1 to 16)\n")
+  })
+}
+
+test "an unknown property that differs is shown with the values that still fit" with scenarios {
+  with_tool(() => {
+    write_file("a.json", card_json(usual_hybrid, timing: no_noise))
+    write_file("page.json", card_json(page_layout(512)))
+    expect run_command("a.json --approved page.json --budget 80")
+      == CommandResult { exit_code: 1, stdout: ruled_out_report }
   })
 }
 
@@ -150,5 +162,16 @@ test "every approved file counts, and the first match is named" with scenarios {
     result = run_command("hybrid {options}")
     expect result.exit_code == exit_code and result.stdout.contains("\n\nOverall: {verdict}\n\n")
     expect run_command("hybrid -a odd -a hybrid").exit_code == 2
+  })
+}
+
+test "each approved file gets a comparison, even after one has matched" with scenarios {
+  with_tool(() => {
+    write_file("a.json", card_json(usual_hybrid, timing: no_noise))
+    write_file("one.json", card_json(block_layout(6144, 4)))
+    write_approved("two.json", usual_hybrid, 800)
+    write_file("three.json", card_json(usual_hybrid))
+    expect run_command("a.json --approved one.json --approved two.json --approved three.json")
+      == CommandResult { stdout: three_approved_report }
   })
 }

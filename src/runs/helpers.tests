@@ -3,9 +3,11 @@ import server/scenarios { CommandResult, run_command, write_file }
 import ../fixtures { card_json, page_layout, usual_hybrid }
 import ../layout { Layout }
 
+pub const no_noise = `"jitter_percent": 0, "stall_percent": 0`
+
 // Writes the file of a card with no noise, whose quickest write is exactly `write_us`.
 pub fn write_quiet_card(name: Str, hidden: Layout, write_us: Int, seed: Int? = none) {
-  timing = `"erase_us": 4000, "jitter_percent": 0, "stall_percent": 0, "write_us": ` + "{write_us}"
+  timing = "\"write_us\": {write_us}, \"erase_us\": 4000, {no_noise}"
   write_file(name, card_json(hidden, seed, timing))
 }
 

@@ -77,6 +77,13 @@ test "a file in a missing folder is refused before any card is probed" with scen
   })
 }
 
+test "a name that ends in a slash is refused before any card is probed" with scenarios {
+  with_tool(() => {
+    expect run_command("hybrid --save gold/")
+      == CommandResult { exit_code: 2, stderr: "flashprobe: gold/: no such folder\n" }
+  })
+}
+
 // Gives the machine a folder, a link to it, a link to a file, and a link that leads nowhere.
 fn make_places() {
   scenarios.main_host().run_function(() => {

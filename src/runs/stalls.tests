@@ -7,12 +7,8 @@ import ./helpers { compare_with_itself }
 // With these seeds, all 28 of the calibration's writes stall.
 test "a card whose opening stalled isn't taken for another" with scenarios {
   with_tool(() => {
-    result = compare_with_itself(
-      hybrid_layout(128, 4),
-      50,
-      each(1_183_356_798, 1_004_048_852),
-      modest_budget,
-    )
+    seed = each(1_183_356_798, 1_004_048_852)
+    result = compare_with_itself(hybrid_layout(128, 4), 50, seed, modest_budget)
     expect result.exit_code != 1 and not result.stdout.contains("mapping style     page")
   })
 }
