@@ -6,7 +6,7 @@ import system
 import unix { FileInfo }
 import ./approval { Approved, Measured }
 import ./baseline { Decision }
-import ./card { Card }
+import ./card { Card, Page }
 import ./card_file { Description }
 import ./findings
 import ./probe { Outcome }
@@ -41,6 +41,11 @@ Options is cli.Cli {
   verbose as "-v --verbose"
 }
 
+fn read_options() -> Options { cli.read<Options>("flashprobe") }
+
+// The first page that isn't protected.
+fn Options.first_page(self) -> Page { @protect * card.pages_per_mib }
+
 const trouble_code: u8 = 2
 
 // Writes elsewhere can make a card merge a block that it arrived with open, wherever that is.
@@ -60,18 +65,42 @@ fn load_approved(file: cli.File) -> Approved {
   Approved { name: file.text(), standard: load(file, source => card_file.parse_approved(source)) }
 }
 
-fn report_on(name: Str, outcome: Outcome, approved: [Approved], options: Options) -> Text {
-  var sections: List<Text> = [report.summary(name, outcome, options.budget, options.protect)]
-  sections.append(report.comparisons(Measured(outcome), approved))
-  sections.push(report.evidence_section(outcome.seen, options.budget))
-  if options.verbose { sections.push(report.every_write(outcome.seen)) }
-  sections.join("\n")
+// What a run's files hold. The cards are in the order that they were named.
+data Inputs { cards: List<Description>, approved: List<Approved> }
+
+// A mistake in any file stops the run here, before it warns or writes to a card.
+fn read_files_and_warn(options: Options) -> Inputs {
+  cards = options.cards.map(file => load_card(file))
+  approved = options.approved.map(file => load_approved(file))
+  if options.protect > 0 and probe.is_possible(options.budget, options.first_page()) {
+    io.print_error(protect_warning)
+  }
+
+  Inputs { cards, approved }
+}
+
+fn probe_card(description: Description, options: Options) -> Outcome {
+  with Card = SimulatedCard(description.hidden, description.timing, description.seed) {
+    probe.probe(options.budget, options.first_page())
+  }
 }
 
 fn print(text: Str) {
   io.write_stdout(text) catch e {
     fail Trouble { message: "the report is incomplete: {e.text()}" }
   }
+}
+
+// `at` is the card's position among those that were named.
+fn print_report(at: Size, outcome: Outcome, options: Options, approved: [Approved]) {
+  name = options.cards[at].text()
+  var sections: List<Text> = [report.summary(name, outcome, options.budget, options.protect)]
+  sections.append(report.comparisons(Measured(outcome), approved))
+  sections.push(report.evidence_section(outcome.seen, options.budget))
+  if options.verbose { sections.push(report.every_write(outcome.seen)) }
+
+  gap = if at == 0 { "" } else { "\n" }
+  print(gap + sections.join("\n"))
 }
 
 // A baseline needs a free name, in a folder that's there.
@@ -87,7 +116,52 @@ fn check_save_name(file: cli.File) {
   }
 }
 
-fn save_baseline(file: cli.File, samples: [Measured]) -> Status {
+// Prints each card's report as soon as it's probed.
+fn run_reports(options: Options) -> Status {
+  Inputs { cards, approved } = read_files_and_warn(options)
+  var worst = Status.settled
+  for at, description in cards {
+    invariant if at == 0 { worst is :settled } else { status_of returned worst }
+
+    outcome = probe_card(description, options)
+    print_report(at, outcome, options, approved)
+    worst = worst.worse(status_of(Measured(outcome), approved))
+  }
+
+  worst
+}
+
+// Prints one table, once every card is probed.
+fn run_lot(options: Options) -> Status {
+  Inputs { cards, approved } = read_files_and_warn(options)
+  var worst = Status.settled, rows = List<report.LotRow>()
+  for at, description in cards {
+    invariant if at == 0 { worst is :settled } else { status_of returned worst }
+
+    outcome = probe_card(description, options)
+    rows.push(report.lot_row(options.cards[at].text(), outcome, approved))
+    worst = worst.worse(status_of(Measured(outcome), approved))
+  }
+
+  print(report.lot_table(rows))
+  if not probe.is_possible(options.budget, options.first_page()) {
+    print(report.unprobed_line(options.budget))
+  }
+
+  worst
+}
+
+// Prints each sample's report, and then saves a baseline if they agree.
+fn run_save(options: Options, file: cli.File) -> Status {
+  check_save_name(file)
+  cards = read_files_and_warn(options).cards
+  var samples = List<Measured>()
+  for at, description in cards {
+    outcome = probe_card(description, options)
+    print_report(at, outcome, options, approved: [])
+    samples.push(Measured(outcome))
+  }
+
   decision = baseline.decide(samples)
   if decision is :save(standard) {
     // This still refuses a file that has appeared since the run began.
@@ -100,115 +174,20 @@ fn save_baseline(file: cli.File, samples: [Measured]) -> Status {
   status_after(decision)
 }
 
-claim never uses Card except [probe.probe]
-
-// No file is ever replaced, and the only one that's written is a baseline that the samples allow.
-claim never uses files except [files.read, io.save_new]
-
-claim before io.save_new(_, bytes, _) {
-  last baseline.decide returned :save(standard) and bytes == card_file.baseline_text(standard).bytes
-}
-
 fn run(options: Options) -> Status {
-  claim before probe.probe(budget, _) { budget == options.budget }
-
-  // Every card's protected part is just what was asked for. Both sides are in KiB.
-  claim before probe.probe(_, first_page) { first_page * 16 == options.protect * 1024 }
-
-  // If part of a card is protected, the warning comes before the card gets any write.
-  claim before SimulatedCard.write(_, _, _) { options.protect == 0 or io.print_error returned _ }
-
-  // It comes just once, when every file has been read, and only if a card will be written to.
-  claim io.print_error.calls.size <= 1
-  claim before io.print_error(_) {
-    options.protect > 0
-      and probe.is_possible(options.budget, options.protect * card.pages_per_mib)
-      and load_card.calls.size == options.cards.size
-      and load_approved.calls.size == options.approved.size
-  }
-
-  // Each card is probed once, and judged against every approved file.
+  // Each card is probed once.
   claim if succeeds { probe.probe.calls.size == options.cards.size }
-  claim if succeeds { status_of.calls.size == options.cards.size }
-  claim before status_of(measured, _) {
-    last probe.probe returned probed and measured == Measured(probed)
-  }
 
-  claim before status_of(_, approved) {
-    approved.size == options.approved.size and every at, named in options.approved {
-      any load_approved(file) returned loaded { identical(file, named) and approved[at] == loaded }
-    }
-  }
-
-  // A card's row or its report is judged just as its exit code is.
-  claim before status_of(measured, approved) {
-    if options.lot {
-      last report.lot_row returned row and row.verdict == measured.verdict(approved)
-    } else {
-      last report.comparisons(shown, against) returned _
-        and shown == measured
-        and against == approved
-    }
-  }
-
-  claim before probe.probe(_, _) {
-    options.save is none or (io.exists returned false and FileInfo.open_parent returned :ok(_))
-  }
-
-  // A baseline is made from every card that was probed, and from nothing else.
-  claim before baseline.decide(samples) {
-    probe.probe.calls.size == options.cards.size
-      and (every probe.probe returned probed { samples.has(Measured(probed)) })
-      and every sample in samples {
-        any probe.probe returned probed { sample == Measured(probed) }
-      }
-  }
-
+  // If there's no baseline to decide on, each card is judged, and the worst one decides.
   claim if succeeds { (baseline.decide called) == (options.save is not none) }
-
-  // If there's no baseline to decide on, the worst card decides.
-  claim if succeeds and options.save is none { status_of returned result }
   claim if succeeds and options.save is none {
-    every status_of returned status { Int(status) <= Int(result) }
+    status_of.calls.size == options.cards.size
+      and status_of returned result
+      and every status_of returned status { Int(status) <= Int(result) }
   }
 
-  // A mistake in any file stops the run before a card is written to.
-  if options.save is some(file) { check_save_name(file) }
-  descriptions = options.cards.map(file => load_card(file))
-  approved = options.approved.map(file => load_approved(file))
-
-  first_page = options.protect * card.pages_per_mib
-  will_probe = probe.is_possible(options.budget, first_page)
-  if will_probe and options.protect > 0 { io.print_error(protect_warning) }
-
-  var worst = Status.settled, lot = List<report.LotRow>(), samples = List<Measured>()
-  for at, description in descriptions {
-    invariant if at == 0 { worst is :settled } else { status_of returned worst }
-
-    outcome = with Card = SimulatedCard(description.hidden, description.timing, description.seed) {
-      probe.probe(options.budget, first_page)
-    }
-
-    name = options.cards[at].text()
-    if options.lot {
-      lot.push(report.lot_row(name, outcome, approved))
-    } else {
-      gap = if at == 0 { "" } else { "\n" }
-      print(gap + report_on(name, outcome, approved, options))
-    }
-
-    measured = Measured(outcome)
-    status = status_of(measured, approved)
-    if Int(status) > Int(worst) { worst = status }
-    if options.save is not none { samples.push(measured) }
-  }
-
-  if options.lot {
-    print(report.lot_table(lot))
-    if not will_probe { print(report.unprobed_line(options.budget)) }
-  }
-
-  if options.save is some(file) { save_baseline(file, samples) } else { worst }
+  if options.save is some(file) { return run_save(options, file) }
+  if options.lot { run_lot(options) } else { run_reports(options) }
 }
 
 // The README's exit code for the cards that have been judged, written out apart from `Status`.
@@ -245,10 +224,92 @@ fn main() -> u8 {
 
   claim if run failed _ { result == 2 }
 
-  options = cli.read<Options>("flashprobe") catch e { return cli.report(e) }
+  options = read_options() catch e { return cli.report(e) }
   status = run(options) catch e {
     return io.report(trouble_code, "flashprobe: {system.unquoted_line(e.message)}")
   }
 
   status.exit_code
+}
+
+// The rest of this file is the rules that every kind of run keeps, by subject.
+
+// Probing: a card gets just the budget and the protected part that were asked for.
+claim never uses Card except [probe.probe]
+
+claim before probe.probe(budget, first_page) {
+  last read_options returned options
+    and budget == options.budget
+    and first_page * 16 == options.protect * 1024  // Both sides are in KiB.
+}
+
+// The warning: if part of a card is protected, it comes before the card gets any write.
+claim before SimulatedCard.write(_, _, _) {
+  last read_options returned options and (options.protect == 0 or io.print_error returned _)
+}
+
+// It comes just once, when every file has been read, and only if a card will be written to.
+claim before io.print_error(_) {
+  last read_options returned options
+    and not io.print_error called
+    and options.protect > 0
+    and probe.is_possible(options.budget, options.protect * card.pages_per_mib)
+    and load_card.calls.size == options.cards.size
+    and load_approved.calls.size == options.approved.size
+}
+
+// Judging: a card is judged by its own probe, against every approved file.
+claim before status_of(measured, _) {
+  last probe.probe returned probed and measured == Measured(probed)
+}
+
+claim before status_of(_, approved) {
+  last read_options returned options
+    and approved.size == options.approved.size
+    and every at, named in options.approved {
+      any load_approved(file) returned loaded { identical(file, named) and approved[at] == loaded }
+    }
+}
+
+// Its row or its report is judged just as its exit code is.
+claim before status_of(measured, approved) {
+  last read_options returned options
+    and if options.lot {
+      last report.lot_row returned row and row.verdict == measured.verdict(approved)
+    } else {
+      last report.comparisons(shown, against) returned _
+        and shown == measured
+        and against == approved
+    }
+}
+
+// Saving: the name is checked before any sample is probed.
+claim before probe.probe(_, _) {
+  last read_options returned options
+    and (options.save is none
+      or (io.exists returned false and FileInfo.open_parent returned :ok(_)))
+}
+
+// A baseline is made from every card that was probed, and from nothing else.
+claim before baseline.decide(samples) {
+  last read_options returned options
+    and probe.probe.calls.size == options.cards.size
+    and (every probe.probe returned probed { samples.has(Measured(probed)) })
+    and every sample in samples {
+      any probe.probe returned probed { sample == Measured(probed) }
+    }
+}
+
+// By then, each sample has had a report, in which it's compared with no file.
+claim before baseline.decide(samples) {
+  every sample in samples {
+    any report.comparisons(shown, against) returned _ { shown == sample and against.size == 0 }
+  }
+}
+
+// No file is ever replaced, and the only one that's written is a baseline that the samples allow.
+claim never uses files except [files.read, io.save_new]
+
+claim before io.save_new(_, bytes, _) {
+  last baseline.decide returned :save(standard) and bytes == card_file.baseline_text(standard).bytes
 }

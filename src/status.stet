@@ -11,6 +11,10 @@ pub table Status | exit_code: u8 {
   damaged        | 4
 }
 
+pub fn Status.worse(self, other: Status) -> Status {
+  if Int(other) > Int(self) { other } else { self }
+}
+
 pub fn status_of(measured: Measured, approved: [Approved]) -> Status {
   // Damage is reported whatever was found.
   claim (result is :damaged) == measured.is_damaged
