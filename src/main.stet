@@ -72,7 +72,7 @@ data Inputs { cards: List<Description>, approved: List<Approved> }
 fn read_files_and_warn(options: Options) -> Inputs {
   cards = options.cards.map(file => load_card(file))
   approved = options.approved.map(file => load_approved(file))
-  if options.protect > 0 and probe.is_possible(options.budget, options.first_page()) {
+  if options.protect > 0 and probe.shortage(options.budget, options.first_page()) is none {
     io.print_error(protect_warning)
   }
 
@@ -96,7 +96,7 @@ fn print_report(at: Size, outcome: Outcome, options: Options, approved: [Approve
   name = options.cards[at].text()
   var sections: List<Text> = [report.summary(name, outcome, options.budget, options.protect)]
   sections.append(report.comparisons(Measured(outcome), approved))
-  sections.push(report.evidence_section(outcome.seen, options.budget))
+  sections.push(report.evidence_section(outcome))
   if options.verbose { sections.push(report.every_write(outcome.seen)) }
 
   gap = if at == 0 { "" } else { "\n" }
@@ -144,8 +144,8 @@ fn run_lot(options: Options) -> Status {
   }
 
   print(report.lot_table(rows))
-  if not probe.is_possible(options.budget, options.first_page()) {
-    print(report.unprobed_line(options.budget))
+  if probe.shortage(options.budget, options.first_page()) is some(shortage) {
+    print(report.unprobed_line(shortage))
   }
 
   worst
@@ -253,7 +253,7 @@ claim before io.print_error(_) {
   last read_options returned options
     and not io.print_error called
     and options.protect > 0
-    and probe.is_possible(options.budget, options.protect * card.pages_per_mib)
+    and probe.shortage(options.budget, options.protect * card.pages_per_mib) is none
     and load_card.calls.size == options.cards.size
     and load_approved.calls.size == options.approved.size
 }

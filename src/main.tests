@@ -111,7 +111,10 @@ test "the card that's probed has its file's seed and timing" with scenarios {
       stall_us: 20_000,
     }
 
-    outcome = with Card = SimulatedCard(hidden, timing, 5) { probe.probe(modest_budget) }
+    outcome = with Card = SimulatedCard(hidden, timing, 5) {
+      probe.probe(modest_budget, first_page: 0)
+    }
+
     expect run_command("own -v").stdout.ends_with(report.every_write(outcome.seen))
   })
 }

@@ -9,6 +9,7 @@ pub data Outcome {
   writes: Size,
   pages_written: Size,
   damaged_pages: List<Page>,  // those that no longer hold what they did
+  shortage: Shortage?,        // none if the card was probed
 }
 
 spec fn is_log_of(measurements: [Measurement], calls: [CallOf<Card.write>]) -> Bool {
@@ -17,19 +18,26 @@ spec fn is_log_of(measurements: [Measurement], calls: [CallOf<Card.write>]) -> B
   }
 }
 
-// Too few writes can't show anything. In too little room, a card could keep every region open, and
-// the patterns would mislead.
-pub fn is_possible(budget: Size, first_page: Page) -> Bool {
-  budget >= planner.opening_writes and regions.has_room(first_page)
+// Why a card isn't probed.
+pub type Shortage =
+  | writes  // Too few writes can't show anything.
+  | room    // In too little room, a card could keep every region open, and patterns would mislead.
+
+// Returns none if a card can be probed. If both are short, the budget is the reason that's given.
+pub fn shortage(budget: Size, first_page: Page) -> Shortage? {
+  if budget < planner.opening_writes { return :writes }
+  if not regions.has_room(first_page) { return :room }
+  none
 }
 
 // Each write puts back the bytes that its page held at the start, so a sound card has its original
 // contents at every moment, and no part of the budget has to be held back for restoring them. The
 // pages before `first_page` are protected.
-pub fn probe(budget: Size, first_page: Page = 0) -> Outcome uses Card {
+pub fn probe(budget: Size, first_page: Page) -> Outcome uses Card {
   claim Card.write.calls.size <= budget
   claim result.writes == Card.write.calls.size
-  claim (Card.write called) == is_possible(budget, first_page)
+  claim (Card.write called) == (result.shortage is none)
+  claim result.shortage == shortage(budget, first_page)
 
   // No write of any kind goes to a protected page.
   claim before Card.write(page, _) { page >= first_page }
@@ -63,8 +71,14 @@ pub fn probe(budget: Size, first_page: Page = 0) -> Outcome uses Card {
   }
 
   var seen = Evidence(), originals = Map<Page, List<u8>>(), writes = 0
-  if not is_possible(budget, first_page) {
-    return Outcome { seen, writes, pages_written: 0, damaged_pages: find_damage(originals) }
+  if shortage(budget, first_page) is some(reason) {
+    return Outcome {
+      seen,
+      writes,
+      pages_written: 0,
+      damaged_pages: find_damage(originals),
+      shortage: reason,
+    }
   }
 
   var plan = Planner(first_page)
@@ -94,7 +108,13 @@ pub fn probe(budget: Size, first_page: Page = 0) -> Outcome uses Card {
     }
   }
 
-  Outcome { seen, writes, pages_written: originals.size, damaged_pages: find_damage(originals) }
+  Outcome {
+    seen,
+    writes,
+    pages_written: originals.size,
+    damaged_pages: find_damage(originals),
+    shortage: none,
+  }
 }
 
 fn find_damage(originals: Map<Page, List<u8>>) -> List<Page> uses Card {

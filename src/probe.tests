@@ -119,6 +119,20 @@ test "with over 736 MiB protected, nothing is written and every layout fits"
   expect outcome.writes == 0 and outcome.seen.fitting_layouts() == layout.layouts
 }
 
+test "a card is short of writes below 48, and else of room with over 736 MiB protected" {
+  expect shortage(48, 736 * mib) is none
+  expect shortage(47, each(0, 737) * mib) == :writes
+  expect shortage(48, 737 * mib) == :room
+}
+
+test "the least budget that's spent sets a limit for slow writes, whatever is protected" {
+  set_time_limit(120s)
+  for protected in 0..=736 by 16 {
+    outcome = probe_simulated(usual_hybrid, Timing {}, 1, 48, protected * mib)
+    expect outcome.shortage is none and outcome.seen.fast_limit is not none
+  }
+}
+
 test "with up to 192 MiB protected, a quiet card gets the same patterns as with none" (
   at: LayoutIndex,
 ) {
@@ -181,7 +195,9 @@ SlowStarter is Card {
 
 fn probe_slow_starter(hidden: Layout, stalls: Size, seed: Int, budget: Size) -> Outcome {
   sound = SimulatedCard(hidden, Timing {}, seed)
-  with Card = SlowStarter { sound, stalls_left: stalls, noise: random.new(seed) } { probe(budget) }
+  with Card = SlowStarter { sound, stalls_left: stalls, noise: random.new(seed) } {
+    probe(budget, first_page: 0)
+  }
 }
 
 test "a card that stalled throughout its opening still fits its own layout" (
@@ -215,7 +231,7 @@ test "a card can be probed again, with the blocks that the last run left open" {
   hidden = Layout { mapping: each(:block, :hybrid), block_pages: 8, open_limit: each(1, 16) }
   with Card = SimulatedCard(hidden, Timing {}, 1) {
     for _ in 0..3 {
-      expect probe(ample_budget).seen.fitting_layouts() == [hidden]
+      expect probe(ample_budget, first_page: 0).seen.fitting_layouts() == [hidden]
     }
   }
 }
@@ -223,7 +239,7 @@ test "a card can be probed again, with the blocks that the last run left open" {
 test "the card gets just the writes that are counted"
     with Card = SimulatedCard(usual_hybrid, Timing {}, 1) {
   budget = each(0, 47, 48, 49, 70)
-  outcome = probe(budget)
+  outcome = probe(budget, first_page: 0)
   expect Card.write.calls.size == outcome.writes
   expect outcome.writes == if budget < 48 { 0 } else { budget }
 }
@@ -237,7 +253,7 @@ test "a probe leaves a card's contents the same, wherever the budget runs out" {
 
   var probed = SimulatedCard(hidden, Timing {}, 1)
   var untouched = SimulatedCard(hidden, Timing {}, 1)
-  outcome = with Card = edit probed { probe(each(48, 61, ample_budget)) }
+  outcome = with Card = edit probed { probe(each(48, 61, ample_budget), first_page: 0) }
   expect outcome.damaged_pages.is_empty()
 
   // A merge moves the pages around the one that was written, so those are compared too.
@@ -290,14 +306,14 @@ fn one_bad_page(faults: Size) -> FaultyCard {
 
 test "a page that the card garbles is restored" with Card = one_bad_page(faults: 1) {
   original = Card.read(written_once)
-  outcome = probe(ample_budget)
+  outcome = probe(ample_budget, first_page: 0)
   expect outcome.writes == outcome.seen.measurements.size + 1
   expect outcome.damaged_pages.is_empty() and Card.read(written_once) == original
 }
 
 test "a page that can't be restored is reported" {
   (faults, budget) = each((2, ample_budget), (1, 48))
-  outcome = with Card = one_bad_page(faults) { probe(budget) }
+  outcome = with Card = one_bad_page(faults) { probe(budget, first_page: 0) }
   expect outcome.damaged_pages == [written_once] and outcome.writes <= budget
 }
 
@@ -309,7 +325,7 @@ fn half_broken() -> FaultyCard {
 }
 
 test "every damaged page is listed, and no other" with Card = half_broken() {
-  outcome = probe(each(48, 115, ample_budget))
+  outcome = probe(each(48, 115, ample_budget), first_page: 0)
   written = Set.of(outcome.seen.measurements.map(it => it.write.page)).keys()
   expect outcome.pages_written == written.size and outcome.damaged_pages.size > 1
   expect outcome.damaged_pages == written.filter(page => page % 2 == 1)

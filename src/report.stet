@@ -9,7 +9,7 @@ import ./findings { Comparison, Property }
 import ./layout
 import ./patterns { Pattern }
 import ./planner
-import ./probe { Outcome }
+import ./probe { Outcome, Shortage }
 import ./regions
 
 // A title may have a file's name in it.
@@ -19,7 +19,7 @@ fn section(title: Str, body: Str) -> Text {
 
 fn milliseconds(time: Int) -> Text { "{time / 1000}.{(time % 1000).zero_pad(3)} ms" }
 
-pub fn summary(name: Str, outcome: Outcome, budget: Size, protected_mib: Size = 0) -> Text {
+pub fn summary(name: Str, outcome: Outcome, budget: Size, protected_mib: Size) -> Text {
   fitting = outcome.seen.fitting_layouts()
   var rows =
     Property.all.map(property => row(property.title, property.describe(property.finding(fitting))))
@@ -148,20 +148,24 @@ pub fn baseline_line(decision: Decision, name: Str) -> Text {
   section(title, "")
 }
 
-// A card goes unprobed only for want of writes or of room.
-fn unmet_need(budget: Size) -> Text {
-  if budget < planner.opening_writes { return "{planner.opening_writes} writes" }
-  "{regions.min_free_pages / card.pages_per_mib} MiB that isn't protected"
+fn unmet_need(shortage: Shortage) -> Text {
+  match shortage {
+    :writes => "{planner.opening_writes} writes"
+    :room => "{regions.min_free_pages / card.pages_per_mib} MiB that isn't protected"
+  }
 }
 
-pub fn unprobed_line(budget: Size) -> Text {
-  "No card was probed, since probing takes at least {unmet_need(budget)}.\n"
+pub fn unprobed_line(shortage: Shortage) -> Text {
+  "No card was probed, since probing takes at least {unmet_need(shortage)}.\n"
 }
 
-pub fn evidence_section(seen: Evidence, budget: Size) -> Text {
-  fast_limit = seen.fast_limit
-    else return section("Evidence", "None, since probing takes at least {unmet_need(budget)}.")
+pub fn evidence_section(outcome: Outcome) -> Text {
+  if outcome.shortage is some(shortage) {
+    return section("Evidence", "None, since probing takes at least {unmet_need(shortage)}.")
+  }
 
+  seen = outcome.seen
+  fast_limit = seen.fast_limit else panic("a probe's opening writes set the limit")
   var rows: List<List<Text>> = [["write", "tries", "slow", "median", "always slow if"]]
   for pattern in patterns.informative {
     times = seen.measurements.filter(it => it.write.pattern == pattern).map(it => it.time).sorted()

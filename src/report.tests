@@ -20,7 +20,7 @@ test "a damaged card's report doesn't leave SAME as its verdict" {
 
 test "a card that wasn't restored is reported" {
   var outcome = with Card = SimulatedCard(layout.layouts[0], Timing {}, 1) {
-    probe.probe(modest_budget)
+    probe.probe(modest_budget, first_page: 0)
   }
 
   expect status_of(Measured(outcome), []) == :settled
@@ -28,7 +28,8 @@ test "a card that wasn't restored is reported" {
   outcome.damaged_pages = [7, 9]
   expect status_of(Measured(outcome), []) == :damaged
   expect status_of(Measured(outcome), [approving(layout.layouts[each(0, 1)])]).exit_code == 4
-  expect summary("a", outcome, modest_budget).ends_with("NOT RESTORED in these pages: 7, 9\n")
+  expect summary("a", outcome, modest_budget, protected_mib: 0)
+    .ends_with("NOT RESTORED in these pages: 7, 9\n")
 
   table = lot_table([lot_row("a", outcome, [approving(layout.layouts[0])])]).lines()
   expect table[1].starts_with("a     DAMAGED  -        block    128 KiB  1 ")
@@ -48,7 +49,7 @@ ScriptedCard is Card {
 }
 
 fn probe_never_slow() -> Outcome {
-  with Card = ScriptedCard { times: [400] } { probe.probe(modest_budget) }
+  with Card = ScriptedCard { times: [400] } { probe.probe(modest_budget, first_page: 0) }
 }
 
 // The prober trusts that the card is a candidate, and stops when just one is left. See NOTES.md.
@@ -63,8 +64,9 @@ test "if no candidate fits, the card is undecided, and the report says why" {
   for _ in 0..1024 { outcome.seen.add(fast) }
   expect status_of(Measured(outcome), []) == :undecided
   expect status_of(Measured(outcome), [approving(layout.layouts[0])]) == :undecided
-  expect summary("a", outcome, modest_budget).count("unknown (no candidate fits)") == 3
-  expect evidence_section(outcome.seen, modest_budget)
+  expect summary("a", outcome, modest_budget, protected_mib: 0).count("unknown (no candidate fits)")
+    == 3
+  expect evidence_section(outcome)
     .ends_with("Every candidate needed some write to be slow that was fast.\n")
 }
 
@@ -72,11 +74,11 @@ type Times = List<u32> where it.size > 0
 
 test "whatever the times, the report agrees with the exit code" (times: Times, budget: u8) {
   set_time_limit(120s)
-  outcome = with Card = ScriptedCard { times } { probe.probe(4 * Int(budget)) }
+  outcome = with Card = ScriptedCard { times } { probe.probe(4 * Int(budget), first_page: 0) }
   fitting = outcome.seen.fitting_layouts()
-  is_unknown = summary("a", outcome, outcome.writes).contains("unknown")
+  is_unknown = summary("a", outcome, outcome.writes, protected_mib: 0).contains("unknown")
   expect is_unknown == (status_of(Measured(outcome), []) is :undecided)
-  expect evidence_section(outcome.seen, 4 * Int(budget)).starts_with("Evidence")
+  expect evidence_section(outcome).starts_with("Evidence")
 
   approved = Standard {
     layout: sim.one_of(fitting.first_items(1) + layout.layouts[..1]),
@@ -94,8 +96,11 @@ test "whatever the times, the report agrees with the exit code" (times: Times, b
 }
 
 test "the evidence and the listing call a write slow from just over the limit" {
-  outcome = with Card = ScriptedCard { times: [400, 800, 801, 400] } { probe.probe(48) }
-  rows = evidence_section(outcome.seen, 48).lines().map(line => line.words().list().join(" "))
+  outcome = with Card = ScriptedCard { times: [400, 800, 801, 400] } {
+    probe.probe(48, first_page: 0)
+  }
+
+  rows = evidence_section(outcome).lines().map(line => line.words().list().join(" "))
   expect rows[0] == "Evidence (slow is over 0.800 ms)"
   expect rows[2] == "the next page 28 8 0.400 ms"
 
@@ -125,11 +130,12 @@ test "the evidence accounts for each block size that a page-mapped card's findin
 ) {
   set_time_limit(120s)
   hidden = Layout { mapping: :page, block_pages: layout.block_sizes[size], open_limit: none }
-  seen = (with Card = SimulatedCard(hidden, timing, seed) { probe.probe(budget) }).seen
+  outcome = with Card = SimulatedCard(hidden, timing, seed) { probe.probe(budget, first_page: 0) }
+  seen = outcome.seen
   fitting = seen.fitting_layouts()
   if fitting.any(it => it.mapping is not :page) { return }
 
-  text = evidence_section(seen, budget)
+  text = evidence_section(outcome)
   smallest = layout.block_sizes.first_where(pages => could_erase_every(pages, seen))
     else panic("the card's own size is possible")
 

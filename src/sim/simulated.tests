@@ -73,7 +73,7 @@ test "a probe leaves every page of every layout as it was" {
   for seed, hidden in layout.layouts {
     if hidden.block_pages != block_pages { continue }
     var simulated = SimulatedCard(hidden, Timing {}, seed)
-    outcome = with Card = edit simulated { probe.probe(ample_budget) }
+    outcome = with Card = edit simulated { probe.probe(ample_budget, first_page: 0) }
     expect outcome.seen.fitting_layouts() == [hidden] and outcome.damaged_pages.is_empty()
     expect (hidden, changed_pages(simulated)) == (hidden, [])
   }
@@ -91,6 +91,6 @@ test "a probe whose budget runs out leaves every page as it was" (
   open_limit = if mapping is :page { none } else { some(limit) }
   hidden = Layout { mapping, block_pages: sim.one_of(layout.block_sizes), open_limit }
   var simulated = SimulatedCard(hidden, Timing {}, seed)
-  _ = with Card = edit simulated { probe.probe(budget) }
+  _ = with Card = edit simulated { probe.probe(budget, first_page: 0) }
   expect changed_pages(simulated).is_empty()
 }
