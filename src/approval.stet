@@ -63,14 +63,17 @@ pub fn Measured.compare(self, standard: Standard) -> Comparison {
   claim (result is :same) == @meets(standard)
   claim (result is :different) == @differs_from(standard)
 
-  in_layout = findings.verdict(@fitting, standard.layout)
+  in_layout = findings.compare_layout(@fitting, standard.layout)
   in_speed = compare_speed(@quickest, standard.quickest else return in_layout)
-  if Int(in_speed) > Int(in_layout) { in_speed } else { in_layout }
+  in_layout.worse(in_speed)
 }
 
+// The answer for a card as a whole, from any damage and its comparisons with every approved file.
 pub type Verdict = same(approved_name: Text) | different | undecided | damaged
 
+// With no approved file there's nothing to be the same as or to differ from, and so no verdict.
 pub fn Measured.verdict(self, approved: [Approved]) -> Verdict {
+  proved require approved.size > 0
   claim (result is :damaged) == @is_damaged
 
   // One file has to be met in full, and the first such file is named.

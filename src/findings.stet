@@ -56,8 +56,13 @@ pub fn is_all_found(fitting: [Layout]) -> Bool {
   Property.all.all(property => property.finding(fitting) is :found(_))
 }
 
-// In order from best to worst.
+// How a card stands against one approved file, or one thing in it, in order from best to worst. An
+// `approval.Verdict` is the answer for the card as a whole.
 pub type Comparison = same | undecided | different
+
+pub fn Comparison.worse(self, other: Comparison) -> Comparison {
+  if Int(other) > Int(self) { other } else { self }
+}
 
 // An unknown property is still different if the approved value has been ruled out.
 pub fn Property.compare(self, fitting: [Layout], approved: Layout) -> Comparison {
@@ -80,8 +85,8 @@ pub spec fn differs(fitting: [Layout], approved: Layout) -> Bool {
     or every suspect in fitting { suspect.open_limit != approved.open_limit }
 }
 
-pub fn verdict(fitting: [Layout], approved: Layout) -> Comparison {
-  // A card passes exactly when the approved layout is the only one that fits.
+pub fn compare_layout(fitting: [Layout], approved: Layout) -> Comparison {
+  // The layout is the same exactly when the approved one is the only one that fits.
   claim (result is :same) == (fitting.size > 0 and every suspect in fitting { suspect == approved })
 
   claim (result is :different) == differs(fitting, approved)
@@ -90,10 +95,7 @@ pub fn verdict(fitting: [Layout], approved: Layout) -> Comparison {
   claim if fitting.has(approved) { result is not :different }
 
   var worst = Comparison.same
-  for property in Property.all {
-    comparison = property.compare(fitting, approved)
-    if Int(comparison) > Int(worst) { worst = comparison }
-  }
+  for property in Property.all { worst = worst.worse(property.compare(fitting, approved)) }
 
   worst
 }

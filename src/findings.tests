@@ -34,15 +34,15 @@ test "everything is unknown if no layout fits" {
 
 test "a card is compared with the approved one" {
   approved = hybrid(256, 4)
-  expect verdict([approved], approved) == :same
-  expect verdict([hybrid(256, 5)], approved) == :different
-  expect verdict([approved, hybrid(256, 5)], approved) == :undecided
-  expect verdict([], approved) == :undecided
+  expect compare_layout([approved], approved) == :same
+  expect compare_layout([hybrid(256, 5)], approved) == :different
+  expect compare_layout([approved, hybrid(256, 5)], approved) == :undecided
+  expect compare_layout([], approved) == :undecided
 }
 
 test "an unknown property is different once the approved value is ruled out" {
   fitting = [hybrid(384, 4), hybrid(768, 2)]
   expect Property.all.map(property => property.compare(fitting, hybrid(256, 4)))
     == [:same, :different, :undecided]
-  expect verdict(fitting, hybrid(256, 4)) == :different
+  expect compare_layout(fitting, hybrid(256, 4)) == :different
 }

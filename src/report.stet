@@ -66,10 +66,16 @@ pub fn comparisons(measured: Measured, approved: [Approved]) -> List<Text> {
   sections
 }
 
-table verdict_word(verdict: Verdict) -> Str {
-  :same(_)   => "SAME"
-  :different => "DIFFERENT"
+table comparison_word(comparison: Comparison) -> Str {
+  :same      => "SAME"
   :undecided => "UNDECIDED"
+  :different => "DIFFERENT"
+}
+
+table verdict_word(verdict: Verdict) -> Str {
+  :same(_)   => comparison_word(:same)
+  :undecided => comparison_word(:undecided)
+  :different => comparison_word(:different)
   :damaged   => "DAMAGED"
 }
 
@@ -94,18 +100,14 @@ pub fn differences(approved_name: Str, standard: Standard, measured: Measured) -
     )
   }
 
-  headline = match measured.compare(standard) {
-    :same => "SAME"
-    :undecided => "UNDECIDED"
-    :different => "DIFFERENT"
-  }
-
+  headline = comparison_word(measured.compare(standard))
   section("Compared with {approved_name}: {headline}", unicode.format_table(rows, []))
 }
 
 pub data LotRow { name: Text, verdict: Verdict, measurements: List<Text> }
 
 pub fn lot_row(name: Str, outcome: Outcome, approved: [Approved]) -> LotRow {
+  proved require approved.size > 0
   claim result.verdict == Measured(outcome).verdict(approved)
 
   measured = Measured(outcome)

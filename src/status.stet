@@ -34,6 +34,7 @@ pub fn status_of(measured: Measured, approved: [Approved]) -> Status {
       == (approved.size > 0 and every file in approved { measured.differs_from(file.standard) })
   }
 
+  // Without an approved file a card has no verdict, and it's enough that its layout was found.
   if approved.is_empty() {
     if measured.is_damaged { return :damaged }
     return if findings.is_all_found(measured.fitting) { :settled } else { :undecided }
