@@ -133,6 +133,8 @@ fn run_reports(options: Options) -> Status {
 
 // Prints one table, once every card is probed.
 fn run_lot(options: Options) -> Status {
+  proved require options.approved.size > 0
+
   Inputs { cards, approved } = read_files_and_warn(options)
   var worst = Status.settled, rows = List<report.LotRow>()
   for at, description in cards {
