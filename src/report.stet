@@ -3,7 +3,7 @@ import printf
 import unicode { Align }
 import ./approval { Approved, Measured, Standard, Verdict }
 import ./card
-import ./evidence { Evidence }
+import ./evidence { Candidate, Evidence, Fit }
 import ./baseline { Decision }
 import ./findings { Comparison, Property }
 import ./layout
@@ -12,9 +12,11 @@ import ./planner
 import ./probe { Outcome, Shortage }
 import ./regions
 
-// A title may have a file's name in it.
+// The text may have a file's name in it, whose control characters mustn't reach the terminal.
+fn escaped_line(text: Str) -> Text { "{printf.replace_control_chars(text)}\n" }
+
 fn section(title: Str, body: Str) -> Text {
-  "{printf.replace_control_chars(title)}\n" + body.lines().map(line => "  {line}\n").join("")
+  escaped_line(title) + body.lines().map(line => "  {line}\n").join("")
 }
 
 fn milliseconds(time: Int) -> Text { "{time / 1000}.{(time % 1000).zero_pad(3)} ms" }
@@ -81,7 +83,7 @@ table verdict_word(verdict: Verdict) -> Str {
 
 fn overall(verdict: Verdict) -> Text {
   matched = if verdict is :same(name) { " as {name}" } else { "" }
-  section("Overall: {verdict_word(verdict)}{matched}", "")
+  escaped_line("Overall: {verdict_word(verdict)}{matched}")
 }
 
 pub fn differences(approved_name: Str, standard: Standard, measured: Measured) -> Text {
@@ -104,20 +106,24 @@ pub fn differences(approved_name: Str, standard: Standard, measured: Measured) -
   section("Compared with {approved_name}: {headline}", unicode.format_table(rows, []))
 }
 
-pub data LotRow { name: Text, verdict: Verdict, measurements: List<Text> }
+pub data LotRow {
+  name: Text,
+  verdict: Verdict,
+  cells: List<Text>,  // for the columns from "mapping" on
+}
 
 pub fn lot_row(name: Str, outcome: Outcome, approved: [Approved]) -> LotRow {
   proved require approved.size > 0
   claim result.verdict == Measured(outcome).verdict(approved)
 
   measured = Measured(outcome)
-  var measurements = Property.all.map(property => {
+  var cells = Property.all.map(property => {
     property.finding(measured.fitting).value()?.text() else "unknown"
   })
 
-  measurements.push(quickest_text(measured))
-  measurements.push("{outcome.writes}")
-  LotRow { name, verdict: measured.verdict(approved), measurements }
+  cells.push(quickest_text(measured))
+  cells.push("{outcome.writes}")
+  LotRow { name, verdict: measured.verdict(approved), cells }
 }
 
 pub fn lot_table(lot: [LotRow]) -> Text {
@@ -128,7 +134,7 @@ pub fn lot_table(lot: [LotRow]) -> Text {
   for it in lot {
     matched: Text = if it.verdict is :same(name) { name } else { "-" }
     start: List<Text> = [it.name, verdict_word(it.verdict), matched]
-    rows.push(start + it.measurements)
+    rows.push(start + it.cells)
   }
 
   same = lot.count(it => it.verdict is :same(_))
@@ -140,14 +146,12 @@ pub fn lot_table(lot: [LotRow]) -> Text {
 }
 
 pub fn baseline_line(decision: Decision, name: Str) -> Text {
-  title: Text = match decision {
-    :damaged => "No baseline saved: a sample is damaged"
-    :samples_differ => "No baseline saved: the samples differ"
-    :unknown_property => "No baseline saved: a property is unknown"
-    :save(_) => "Saved the baseline to {name}"
+  match decision {
+    :damaged => "No baseline saved: a sample is damaged\n"
+    :samples_differ => "No baseline saved: the samples differ\n"
+    :unknown_property => "No baseline saved: a property is unknown\n"
+    :save(_) => escaped_line("Saved the baseline to {name}")
   }
-
-  section(title, "")
 }
 
 fn unmet_need(shortage: Shortage) -> Text {
@@ -220,35 +224,39 @@ fn explain_best_fit(seen: Evidence) -> Text {
   best = fits.min_by(fit => fit.candidate.unexplained)?.candidate
     else return "Every candidate needed some write to be slow that was fast.\n"
 
-  var text = ""
-  if best.layout.mapping is :page {
-    // A smaller block explains about as many slow writes or more, so only a fast one can drop it.
-    smallest = fits
-        .filter(fit => fit.candidate.layout.mapping is :page)
-        .map(fit => fit.candidate.layout.block_pages)
-        .min()
-      else panic("the best fit is page-mapped")
+  if best.layout.mapping is not :page { return noise_line(best) }
+  smaller_blocks_line(fits) + erase_rhythm_line(best, seen) + noise_line(best)
+}
 
-    if smallest > layout.min_block_pages {
-      text.add("A page-mapped card with blocks under {layout.size_text(smallest)} ")
-      text.add("would have erased at one of the fast writes.\n")
-    }
+// Says which page-mapped layouts are too small, if any are. A smaller block explains about as many
+// slow writes or more, so only a fast one can drop it.
+fn smaller_blocks_line(fits: [Fit]) -> Text {
+  smallest = fits
+      .filter(fit => fit.candidate.layout.mapping is :page)
+      .map(fit => fit.candidate.layout.block_pages)
+      .min()
+    else panic("the best fit is page-mapped")
 
-    var erases = List<Int>()
-    for index, it in seen.measurements {
-      if it.write.pattern is not :warm_up and best.expects_slow(index, it.write) {
-        erases.push(index)
-      }
-    }
+  if smallest == layout.min_block_pages { return "" }
+  "A page-mapped card with blocks under {layout.size_text(smallest)} "
+    + "would have erased at one of the fast writes.\n"
+}
 
-    if erases.size >= 2 {
-      text.add(
-        "One write in every {best.layout.block_pages} was slow, {erases.size} times running "
-      )
-      text.add("from write {erases[0] + 1}, as if it began a new block.\n")
+// Says how often a page-mapped candidate erased, if it did so at least twice.
+fn erase_rhythm_line(best: Candidate, seen: Evidence) -> Text {
+  var erases = List<Int>()
+  for index, it in seen.measurements {
+    if it.write.pattern is not :warm_up and best.expects_slow(index, it.write) {
+      erases.push(index)
     }
   }
 
+  if erases.size < 2 { return "" }
+  "One write in every {best.layout.block_pages} was slow, {erases.size} times running "
+    + "from write {erases[0] + 1}, as if it began a new block.\n"
+}
+
+fn noise_line(best: Candidate) -> Text {
   stalls = best.unexplained.with_noun("slow write", "slow writes")
-  text + "The best fit leaves {stalls} unexplained, as noise.\n"
+  "The best fit leaves {stalls} unexplained, as noise.\n"
 }

@@ -18,6 +18,12 @@ test "a damaged card's report doesn't leave SAME as its verdict" {
   expect comparisons(damaged, []).is_empty()
 }
 
+test "a file's name can't add a line to a verdict, or to the news of a baseline" {
+  name = "gold\nOverall: SAME"
+  expect overall(:same(name)).lines().size == 1
+  expect baseline_line(:save(Standard { layout: layout.layouts[0] }), name).lines().size == 1
+}
+
 test "a card that wasn't restored is reported" {
   var outcome = with Card = SimulatedCard(layout.layouts[0], Timing {}, 1) {
     probe.probe(modest_budget, first_page: 0)
