@@ -8,8 +8,11 @@ import ./patterns { Pattern }
 const slot_pages = layout.max_block_pages
 const slot_count = card.page_count / slot_pages
 
-// Every block size divides either this or a slot.
+// A block size is a power of two, which divides a slot, or three times one, which divides this.
 const triple_block_pages = 768
+
+// Three slots are four triple blocks, so blocks of every size begin together at each third slot.
+const slots_per_common_edge = 3
 
 // There are more regions than any card can keep open, so the oldest is always closed.
 const min_regions = layout.max_open_limit + 1
@@ -43,6 +46,15 @@ spec fn Region.is_in_bounds(self) -> Bool {
 
 pub fn has_room(first_page: Page) -> Bool { card.page_count - first_page >= min_free_pages }
 
+// A straddle puts its edge some number of pages past a region's start. That tells whether the block
+// size divides the number only if the region begins a block, whichever size the card has.
+fn begins_every_block(slot: Int) -> Bool { slot % slots_per_common_edge == 0 }
+
+// A block whose size is a power of two stays inside one slot. Any other may reach into a slot from
+// the one before, which may hold another region or protected pages. Rounding up skips that block,
+// since each of those sizes begins a new one there. It moves a region by at most half a slot.
+fn region_start(slot: Int) -> Int { (slot * slot_pages).round_up(triple_block_pages) }
+
 // Lays the regions out from `first_page` on, with as many wide ones as there's room for. On any
 // card, no two of them share a block, and none shares one with an earlier page.
 pub fn Regions.new(first_page: Page) -> Regions {
@@ -56,8 +68,8 @@ pub fn Regions.new(first_page: Page) -> Regions {
     invariant placed.size + slot_count - slot >= min_regions
 
     has_spare_slot = placed.size + slot_count - slot > min_regions
-    is_wide = has_spare_slot and slot % 3 == 0 and slot + 1 < slot_count
-    start = (slot * slot_pages).round_up(triple_block_pages)
+    is_wide = has_spare_slot and begins_every_block(slot) and slot + 1 < slot_count
+    start = region_start(slot)
     placed.push(Region { start, is_wide, last_page: start })
     slot += if is_wide { 2 } else { 1 }
   }
@@ -80,21 +92,21 @@ pub fn Regions.plan(edit self, pattern: Pattern) -> List<Write> {
   var writes = List<Write>()
   page = match pattern {
     :warm_up => {
-      start = @open_oldest(0)
+      start = @open_oldest(offset: 0)
       @by_recency[0].writes_left = 0  // The card may have had this block open and nearly full.
       start
     }
-    :new_region => @open_oldest(0)
-    :next_page => @revisit(0, 1, edit writes)
-    :same_page => @revisit(0, 0, edit writes)
-    :come_back(others) => @revisit(others, 1, edit writes)
+    :new_region => @open_oldest(offset: 0)
+    :next_page => @revisit(edit writes, others: 0, pages_ahead: 1)
+    :same_page => @revisit(edit writes, others: 0, pages_ahead: 0)
+    :come_back(others) => @revisit(edit writes, others, pages_ahead: 1)
     :straddle(size) => {
       // Only the oldest region is sure to be closed, so a wide one has to wait for its turn.
       while not @oldest().is_wide {
-        writes.push(Write { page: @open_oldest(0), pattern: :new_region })
+        writes.push(Write { page: @open_oldest(offset: 0), pattern: :new_region })
       }
 
-      before_edge = @open_oldest(size - 1)
+      before_edge = @open_oldest(offset: size - 1)
       writes.push(Write { page: before_edge, pattern: :new_region })
 
       // This opens one block or two, so a count of the regions since an earlier one would be
@@ -120,17 +132,17 @@ fn Regions.open_oldest(edit self, offset: Int) -> Page {
   page
 }
 
-// Opens regions until the one that has `others` after it can take a write, and moves on in that
-// one.
-fn Regions.revisit(edit self, others: Int, step: Int, edit setup: List<Write>) -> Page {
-  proved require 0 <= others <= layout.max_open_limit and 0 <= step <= 1
+// Opens regions until the one that has `others` after it can take a write. Returns the page
+// that's `pages_ahead` of that region's last.
+fn Regions.revisit(edit self, edit setup: List<Write>, others: Int, pages_ahead: Int) -> Page {
+  proved require 0 <= others <= layout.max_open_limit and 0 <= pages_ahead <= 1
 
   while @by_recency[others].writes_left == 0 {
-    setup.push(Write { page: @open_oldest(0), pattern: :new_region })
+    setup.push(Write { page: @open_oldest(offset: 0), pattern: :new_region })
   }
 
   region = @by_recency.remove(others)
-  page = region.last_page + step
+  page = region.last_page + pages_ahead
   @by_recency.insert(0, Region { ..region, last_page: page, writes_left: region.writes_left - 1 })
   page
 }
